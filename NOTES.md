@@ -1,0 +1,15 @@
+# Notes
+
+## Open questions about the spec
+- **Do ranges need chains?** The spec speaks only of numbered ranges, so a building block (a residue) is one whole number. A lab with several chains has to agree on a numbering with its renderers.
+- **What is a view?** It's taken as a word that the renderers understand. Two views are the same only if they're spelled the same, since a missed merge costs a render and a wrong one gives somebody the wrong picture.
+- **Can a structure change under its name?** It's assumed not to. A request for a picture that's still kept gets that picture, so a revised model needs a new name.
+- **What about the requests of somebody who has left the lab?** They never expire, since the spec keeps a result until all have confirmed or withdrawn. To clear them, give that name a new token and cancel them.
+
+## What must always hold
+1. I get the picture that I asked for. My request shares a job only with requests that give every residue the same color, and have the same structure, view and size.
+2. The same picture isn't queued twice, however differently we write it.
+3. A job is as urgent as the most urgent person who's still waiting for it, and renderers get the most urgent job first.
+4. Nobody else's cancellation or confirmation takes away my request or my picture.
+5. A result stays in my inbox until I confirm it or withdraw, even through a crash, and it's removed once all of us have.
+6. My job isn't stuck because a renderer died.
