@@ -1,0 +1,53 @@
+// Handles one connection. A change gets its reply only once it's on disk.
+import error
+import net
+import server/listener
+import server/rules
+import ./protocol { MemberCommand }
+import ./rejection { Rejection }
+import ./state { database }
+
+const max_line_size = 128 << 10
+
+pub const options: listener.Options = listener.Options {
+  shutdown_timeout: 4s,
+  files_per_connection: 0,
+  memory_per_connection: 2 * max_line_size,
+}
+
+pub fn handle_connection(edit connection: listener.Connection) {
+  loop {
+    connection.mark_idle()  // A shutdown doesn't wait for a connection that is between commands.
+    line = connection.read_line(max_line_size)
+    reply = run(protocol.parse_member_command(line)) catch e {
+      match e {
+        // The client may be speaking another protocol, so its later lines mustn't run as commands.
+        Rejection(:unknown) => return connection.send("ERR unknown\n")
+        Rejection(reason) => "ERR {reason.name}"
+        error.Error(failure) => {
+          Log.line("the store failed: {failure}")
+          if failure.had_no_effect() { "ERR busy" } else { "ERR unsure" }
+        }
+      }
+    }
+
+    connection.send("{reply}\n")
+  }
+}
+
+fn run(command: MemberCommand) -> Text {
+  match command {
+    :request(figure) => {
+      id = database.change(rules.no_caller(), (state, tx) => state.request(figure, tx.new_id()))
+      "OK {id}"
+    }
+  }
+}
+
+pub fn send_goodbye(socket: net.Conn, reason: listener.EndReason) {
+  match reason {
+    :full => _ = Net.write(socket, "ERR busy\n")
+    :too_long => _ = Net.write(socket, "ERR long\n")
+    :draining | :idle | :stopped(_) | :closed | :aborted => {}
+  }
+}
