@@ -1,16 +1,18 @@
 // A figure in standard form, and how one is read and written. Two requests mean the same picture
 // when their Figures are equal.
 import sha256
+import ./coloring { Color, Coloring, Residue, Span }
 import ./rejection { Rejection }
 
 const max_name_size = 128
 const max_pixels = 32_768
+const max_ranges = 5_000
 
 // A name is safe for a renderer to use as a file's name or as a program's argument.
 pub type Name = Text where is_name(it)
 pub type Pixels = Int where 1 <= it <= max_pixels
 
-pub data Figure { structure: Name, view: Name, width: Pixels, height: Pixels }
+pub data Figure { structure: Name, view: Name, width: Pixels, height: Pixels, coloring: Coloring }
 
 fn is_name(text: Str) -> Bool {
   1 <= text.size <= max_name_size
@@ -18,15 +20,18 @@ fn is_name(text: Str) -> Bool {
     and text.bytes.all(byte => byte.is_letter() or byte.is_digit() or byte is '_' | '-' | '.' | ',')
 }
 
-// Reads words such as `1ubq front 800x600`.
+// Reads words such as `1ubq front 800x600 1..76=#ccc 48=#ff0000`.
 pub fn parse(words: [Str]) -> Figure fails Rejection {
-  [structure, view, size] = words else fail Rejection.arguments
+  [structure, view, size, ..] = words else fail Rejection.arguments
+  ranges = words[3..]
+  if ranges.size > max_ranges { fail Rejection.arguments }
   (width, height) = parse_size(size) else fail Rejection.size
   Figure {
     structure: parse_structure(structure) else fail Rejection.structure,
     view: Name.of(view) else fail Rejection.view,
     width,
     height,
+    coloring: Coloring(ranges.map(word => parse_span(word))),
   }
 }
 
@@ -46,7 +51,41 @@ fn parse_size(word: Str) -> (Pixels, Pixels)? {
 
 fn parse_pixels(digits: Str) -> Pixels? { Pixels.of(try digits.parse_digits(10)) }
 
-// Returns the figure as a request would give it.
-pub fn Figure.text(self) -> Text { "{@structure} {@view} {@width}x{@height}" }
+fn parse_span(word: Str) -> Span fails Rejection {
+  (range, color) = word.cut('=')
+  (first, last) = parse_range(range) else fail Rejection.range
+  Span {
+    first,
+    last,
+    color: parse_color(color else fail Rejection.color) else fail Rejection.color,
+  }
+}
+
+fn parse_range(text: Str) -> (Residue, Residue)? {
+  (from, to) = text.cut_text("..")
+  first = try Residue.of(try from.to_int())
+  last = try Residue.of(try (to else from).to_int())
+  if first <= last { (first, last) } else { none }
+}
+
+// There are no names for colors, because programs disagree about them: green is #00ff00 in PyMOL
+// and #008000 on the web.
+fn parse_color(text: Str) -> Color? {
+  digits = try text.strip_prefix("#")
+  value = try digits.parse_digits(16)
+  match digits.size {
+    6 => Color.of(value)
+    3 => Color.of(value / 0x100 * 0x110000 + value / 0x10 % 0x10 * 0x1100 + value % 0x10 * 0x11)
+    else => none
+  }
+}
+
+// Returns the figure in a request's own notation.
+pub fn Figure.text(self) -> Text {
+  var text = "{@structure} {@view} {@width}x{@height}"
+  for span in @coloring.spans { text.add(" {span.first}..{span.last}=#{span.color.hex(6)}") }
+
+  text
+}
 
 pub fn Figure.digest(self) -> [u8; 32] { sha256.sha256(@text()) }

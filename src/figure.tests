@@ -16,3 +16,37 @@ test "a size is two numbers of pixels" {
   size = each("800", "800x", "x600", "0x1", "1x32769", "-1x1", "1x1x1", "99999999999999999999x1")
   expect standard("1ubq front {size}") fails :size
 }
+
+fn colors(ranges: Str) -> Text { standard("m v 1x1 {ranges}").trim_prefix("m v 1x1").trim() }
+
+test "ranges are sorted, joined and painted over" {
+  expect colors("6..9=#1aF 1..5=#11AAff") == "1..9=#11aaff"
+  expect colors("1..9=#000 5=#fff") == "1..4=#000000 5..5=#ffffff 6..9=#000000"
+  expect colors("5=#fff 1..9=#000") == "1..9=#000000"
+  expect colors("-5..-1=#000 1..2=#000") == "-5..-1=#000000 1..2=#000000"
+  expect colors("") == ""
+}
+
+test "a bad range or color is refused" {
+  for range in ["9..1", "1..", "..1", "", "1-9", "1...9", "A:1", "1..1000000000"] {
+    expect colors("{range}=#000") fails :range
+  }
+
+  for color in ["", "=", "=red", "=fff", "=#ffff", "=#ggg", "=#+ff", "=#0000000"] {
+    expect colors("1{color}") fails :color
+  }
+}
+
+test "a request may have 5,000 ranges" {
+  expect colors("1=#000 ".repeat(5_000)) == "1..1=#000000"
+  expect colors("1=#000 ".repeat(5_001)) fails :arguments
+}
+
+test "the text that a renderer gets reads back as the same figure" (
+  width: Pixels,
+  height: Pixels,
+  spans: List<Span>,
+) {
+  figure = Figure { structure: "1UBQ", view: "front", width, height, coloring: Coloring(spans) }
+  expect parse(figure.text().words().list()) == figure
+}

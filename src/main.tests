@@ -14,13 +14,13 @@ fn send(connection: Str, line: Str) -> Text {
 
 test "requests for the same figure share a job, even across a power loss" {
   with_server(() => {
-    first = send("ann", "REQUEST 1ubq front 800x600")
+    first = send("ann", "REQUEST 1ubq front 800x600 1..9=#f00")
     expect first.starts_with("OK ")
-    expect send("ann", "REQUEST 1ubq side 800x600") != first
+    expect send("ann", "REQUEST 1ubq front 800x600 1..8=#f00") != first
 
     power_loss()
     start([])
-    expect send("bob", "REQUEST 1UBQ front 800x600") == first
+    expect send("bob", "REQUEST 1UBQ front 800x600 5..9=#FF0000 1..4=#f00") == first
   })
 }
 

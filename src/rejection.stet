@@ -5,3 +5,5 @@ pub type Rejection =
   | structure  // The structure's name isn't allowed.
   | view       // The view's name isn't allowed.
   | size       // The size is malformed or out of range.
+  | range      // A range of residues is malformed, backward or out of range.
+  | color      // A color is missing or malformed.
