@@ -86,3 +86,65 @@ fn append(edit spans: List<Span>, span: Span) {
     spans.push(span)
   }
 }
+
+// ## The standard form is unique
+
+// Two requests have the same standard form exactly when they give every residue the same color.
+pub proof fn equal_exactly_when_colors_agree(a: [Span], b: [Span]) {
+  claim (Coloring(a) == Coloring(b)) == colors_agree(a, b)
+
+  if colors_agree(a, b) { is_unique(Coloring(a).spans, Coloring(b).spans) }
+}
+
+spec fn colors_agree(a: [Span], b: [Span]) -> Bool {
+  every residue: Int { color_at(a, residue) == color_at(b, residue) }
+}
+
+spec fn is_standard(spans: [Span]) -> Bool {
+  every i in 1..spans.size { follows(spans[i - 1], spans[i]) }
+}
+
+// The colors decide the last span's end, color and start. The rest follows by induction.
+proof fn is_unique(a: [Span], b: [Span]) {
+  require is_standard(a), is_standard(b), colors_agree(a, b)
+  claim a == b
+
+  if a.last() is some(span) { prove color_at(a, span.last) == span.color }
+  if b.last() is some(span) { prove color_at(b, span.last) == span.color }
+  x = a.last() else return
+  y = b.last() else return
+  last_span_stands_out(a)
+  last_span_stands_out(b)
+  prove x.last == y.last and x.color == y.color
+  prove color_at(a, x.first - 1) == color_at(b, x.first - 1)
+  prove color_at(a, y.first - 1) == color_at(b, y.first - 1)
+  prove x == y
+
+  rest_a = a[..a.size - 1]
+  rest_b = b[..b.size - 1]
+  prove every residue: Int { color_at(rest_a, residue) == color_at(rest_b, residue) } by {
+    prove color_at(a, residue) == color_at(b, residue)
+  }
+
+  is_unique(rest_a, rest_b)
+}
+
+// Nothing is colored after the last span, nothing lies under it, and its color begins where it
+// does.
+proof fn last_span_stands_out(spans: [Span]) {
+  require is_standard(spans), spans.size > 0
+
+  spec top = spans[spans.size - 1]
+  spec rest = spans[..spans.size - 1]
+  claim every residue: Int {
+    if residue > top.last { color_at(spans, residue) is none }
+  }
+
+  claim every residue: Int {
+    if residue >= top.first { color_at(rest, residue) is none }
+  }
+
+  claim color_at(spans, top.first - 1) != top.color
+
+  if rest.size > 0 { last_span_stands_out(rest) }
+}
