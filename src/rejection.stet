@@ -1,6 +1,8 @@
 // Why a command was refused. The client gets "ERR" and the case's name, and nothing has changed.
 pub type Rejection =
-  | unknown    // There's no such command.
+  | denied     // The first line isn't MEMBER or RENDERER with a known token.
+  | busy       // The server can't do it now, but may be able to later.
+  | unknown    // There's no such command for this kind of caller.
   | arguments  // It has too few or too many arguments.
   | structure  // The structure's name isn't allowed.
   | view       // The view's name isn't allowed.

@@ -3,19 +3,40 @@ import error
 import net
 import server/listener
 import server/rules
+import ./access { Role, Roster }
 import ./protocol { MemberCommand }
 import ./rejection { Rejection }
 import ./state { database }
 
+const max_sign_in_size = 1_024
 const max_line_size = 128 << 10
+const idle_timeout_once_signed_in = 1h
 
 pub const options: listener.Options = listener.Options {
+  read_timeout: 60s,
   shutdown_timeout: 4s,
   files_per_connection: 0,
   memory_per_connection: 2 * max_line_size,
 }
 
-pub fn handle_connection(edit connection: listener.Connection) {
+pub fn handle_connection(edit connection: listener.Connection, roster: Roster) {
+  connection.mark_idle()
+  line = connection.read_line(max_sign_in_size)
+  (role, name) = sign_in(connection.socket, line, roster) catch reason {
+    return connection.send("ERR {reason.name}\n")
+  }
+
+  connection.idle_timeout = idle_timeout_once_signed_in
+  connection.send("OK {name}\n")
+  if role is :member { serve_member(edit connection) }
+}
+
+fn sign_in(socket: net.Conn, line: [u8], roster: Roster) -> (Role, Text) {
+  (role, token) = protocol.parse_sign_in(line)
+  (role, roster.identify(socket, role, token))
+}
+
+fn serve_member(edit connection: listener.Connection) {
   loop {
     connection.mark_idle()  // A shutdown doesn't wait for a connection that is between commands.
     line = connection.read_line(max_line_size)
