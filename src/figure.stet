@@ -80,9 +80,12 @@ fn parse_color(text: Str) -> Color? {
   }
 }
 
+// Returns everything but the colors.
+pub fn Figure.settings_text(self) -> Text { "{@structure} {@view} {@width}x{@height}" }
+
 // Returns the figure in a request's own notation.
 pub fn Figure.text(self) -> Text {
-  var text = "{@structure} {@view} {@width}x{@height}"
+  var text = @settings_text()
   for span in @coloring.spans { text.add(" {span.first}..{span.last}=#{span.color.hex(6)}") }
 
   text

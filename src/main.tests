@@ -1,4 +1,5 @@
 // These tests run the real main on a simulated network, disk and clock.
+import tasks
 import server/scenarios { close, power_loss, start, write_bytes }
 
 with scenarios
@@ -43,20 +44,78 @@ fn send(connection: Str, line: Str) -> Text {
   write_bytes(connection, "{line}\n", 5s).bytes().utf8_lossy().trim_end()
 }
 
+// Returns the job's id.
+fn request(member: Str, arguments: Str) -> Text {
+  reply = send(member, "REQUEST {arguments}")
+  expect reply.starts_with("OK ")
+  reply.trim_prefix("OK ")
+}
+
 test "requests for the same figure share a job, even across a power loss" {
   with_server(() => {
-    first = send("ann", "REQUEST 1ubq front 800x600 1..9=#f00")
-    expect first.starts_with("OK ")
-    expect send("ann", "REQUEST 1ubq front 800x600 1..8=#f00") != first
-
+    id = request("ann", "5 1ubq front 800x600 1..9=#f00")
     cut_power_and_restart()
-    expect send("bob", "REQUEST 1UBQ front 800x600 5..9=#FF0000 1..4=#f00") == first
+    expect request("bob", "7 1UBQ front 800x600 5..9=#FF0000 1..4=#f00") == id
+    expect send("bob", "SHOW {id}") == "OK 1UBQ front 800x600 1..9=#ff0000"
+    expect send("ann", "LIST") == "OK 1\n{id} 5 7 1UBQ front 800x600"
+  })
+}
+
+test "requests that differ in anything get their own jobs" {
+  with_server(() => {
+    figures = [
+      "1ubq front 800x600 1..9=#f00",
+      "2ubq front 800x600 1..9=#f00",
+      "1ubq side 800x600 1..9=#f00",
+      "1ubq front 600x800 1..9=#f00",
+      "1ubq front 800x601 1..9=#f00",
+      "1ubq front 800x600 1..8=#f00",
+      "1ubq front 800x600 1..9=#fe0000",
+      "1ubq front 800x600 1..9=#f00 10=#000",
+      "1ubq front 800x600",
+    ]
+    expect Set.of(figures.map(figure => request("ann", "5 {figure}"))).size == figures.size
+  })
+}
+
+test "a member sees and cancels only their own request" {
+  with_server(() => {
+    id = request("ann", "2 1ubq front 8x6")
+    for command in ["SHOW", "CANCEL"] { expect send("bob", "{command} {id}") == "ERR missing" }
+    expect send("bob", "LIST") == "OK 0"
+
+    expect request("bob", "9 1ubq front 8x6") == id
+    expect send("bob", "CANCEL {id}") == "OK"
+    expect send("ann", "LIST") == "OK 1\n{id} 2 2 1UBQ front 8x6"
+  })
+}
+
+test "members who ask at once share one job" {
+  with_server(() => {
+    ids = simulate(only: [], () => tasks.map(members, name => request(name, "5 1ubq front 8x6")))
+    expect Set.of(ids).size == 1
+  })
+}
+
+test "a request that races the only other requester's cancellation is kept" {
+  with_server(() => {
+    first = request("ann", "9 1ubq front 8x6")
+    (reply, id) = simulate(only: [], () => {
+      tasks.all(() => send("ann", "CANCEL {first}"), () => request("bob", "5 1ubq front 8x6"))
+    })
+
+    expect reply == "OK"
+    expect send("bob", "LIST") == "OK 1\n{id} 5 5 1UBQ front 8x6"
   })
 }
 
 test "a line that isn't a command closes the connection, but a bad argument doesn't" {
   with_server(() => {
-    reply = write_bytes("ann", "REQUEST 1ubq front big\nHELLO\nREQUEST 1ubq front 1x1\n", 5s)
+    expect send("ann", "REQUEST 10 1ubq front 8x6") == "ERR priority"
+    expect send("ann", "CANCEL") == "ERR arguments"
+    expect send("ann", "CANCEL {"a".repeat(9_000)}") == "ERR missing"
+
+    reply = write_bytes("ann", "REQUEST 5 1ubq front big\nHELLO\nREQUEST 5 1ubq front 1x1\n", 5s)
     expect reply.bytes() == "ERR size\nERR unknown\n"
     expect reply.is_closed()
   })
@@ -65,7 +124,13 @@ test "a line that isn't a command closes the connection, but a bad argument does
 test "nothing runs without a known token" {
   with_server(() => {
     wrong_role = ["MEMBER {token_of("gpu1")}", "RENDERER {token_of("ann")}"]
-    first_lines: List<Text> = ["MEMBER guess", "MEMBER", "MEMBER ann", "", "REQUEST 1ubq front 1x1"]
+    first_lines: List<Text> = [
+      "MEMBER guess",
+      "MEMBER",
+      "MEMBER ann",
+      "",
+      "REQUEST 5 1ubq front 1x1",
+    ]
     for i, first_line in first_lines + wrong_role {
       reply = write_bytes("stranger-{i}", "{first_line}\nMEMBER {token_of("ann")}\n", 5s)
       expect reply.bytes() == "ERR denied\n"

@@ -1,9 +1,13 @@
 // Parses a line into a command.
 import ./access { Role }
 import ./figure { Figure }
+import ./job { Priority }
 import ./rejection { Rejection }
+import ./state { JobId }
 
-pub type MemberCommand = request(Figure)
+const job_id_size = 32
+
+pub type MemberCommand = request(Priority, Figure) | cancel(JobId) | list | show(JobId)
 
 // Returns the role and the token in a connection's first line.
 pub fn parse_sign_in(line: [u8]) -> (Role, Text) fails Rejection {
@@ -17,7 +21,19 @@ pub fn parse_sign_in(line: [u8]) -> (Role, Text) fails Rejection {
 pub fn parse_member_command(line: [u8]) -> MemberCommand fails Rejection {
   words = (line.utf8() else fail Rejection.unknown).words().list()
   match words {
-    ["REQUEST", ..] => :request(figure.parse(words[1..]))
+    ["REQUEST", priority, ..] =>
+      :request(parse_priority(priority) else fail Rejection.priority, figure.parse(words[2..]))
+    ["CANCEL", id] => :cancel(parse_id(id))
+    ["LIST"] => :list
+    ["SHOW", id] => :show(parse_id(id))
+    ["REQUEST" | "CANCEL" | "LIST" | "SHOW", ..] => fail Rejection.arguments
     else => fail Rejection.unknown
   }
+}
+
+fn parse_priority(word: Str) -> Priority? { Priority.of(try word.parse_digits(10)) }
+
+fn parse_id(word: Str) -> JobId fails Rejection {
+  if word.size != job_id_size { fail Rejection.missing }
+  word
 }

@@ -4,8 +4,11 @@ pub type Rejection =
   | busy       // The server can't do it now, but may be able to later.
   | unknown    // There's no such command for this kind of caller.
   | arguments  // It has too few or too many arguments.
+  | priority   // The priority isn't from 0 to 9.
   | structure  // The structure's name isn't allowed.
   | view       // The view's name isn't allowed.
   | size       // The size is malformed or out of range.
   | range      // A range of residues is malformed, backward or out of range.
   | color      // A color is missing or malformed.
+  | missing    // The caller has no such job.
+  | quota      // The member has too many open requests.

@@ -2,16 +2,21 @@
 import server/saved_state
 import server/store
 import ./figure { Figure }
+import ./job { Job, Member, Priority }
+import ./rejection { Rejection }
+
+const max_requests_per_member = 1_000
 
 // Later ids sort after earlier ones, and none is used twice.
 pub type JobId = Text
 
-data Job { figure: Figure }
-
-data JobIndexes { figure: store.Index<[u8; 32]> }
+data JobIndexes { figure: store.Index<[u8; 32]>, requester: store.Index<Member> }
 
 JobIndexes is store.Indexes<JobId, Job> {
-  fn add_keys(edit self, _id: JobId, job: Job) { @figure.add_unique(job.figure.digest()) }
+  fn add_keys(edit self, _id: JobId, job: Job) {
+    @figure.add_unique(job.figure.digest())
+    for member, _ in job.requesters { @requester.add(member) }
+  }
 }
 
 pub type State { jobs: store.Table<JobId, Job, store.InMemory, JobIndexes> = store.Table() }
@@ -30,15 +35,52 @@ pub State is saved_state.Stored {
 
 pub const database = saved_state.Database<State>.new()
 
+// ## Members
+
+// Someone else's job looks the same as one that doesn't exist.
+pub fn State.job_of(self, member: Member, id: JobId) -> Job fails Rejection {
+  job = @jobs.get(id) else fail Rejection.missing
+  if not job.requesters.has(member) { fail Rejection.missing }
+  job
+}
+
+// Describes each of a member's jobs, oldest first.
+pub fn State.jobs_of(self, member: Member, describe: fn(JobId, Job) -> Text) -> List<Text> {
+  @jobs.all_with_key(it => it.requester, member).map(row => describe(row.key(), row.value()))
+}
+
 // Returns the id of the job that makes this figure, which is `new_id` if there wasn't one.
-pub fn State.request(edit self, figure: Figure, new_id: JobId) -> JobId {
-  if @job_for(figure) is some(id) { return id }
-  @jobs.insert(new_id, Job { figure })
-  new_id
+pub fn State.request(
+  edit self,
+  member: Member,
+  priority: Priority,
+  figure: Figure,
+  new_id: JobId,
+) -> JobId fails Rejection {
+  (id, shared) = @job_for(figure) else {
+    @check_quota(member)
+    @jobs.insert(new_id, Job(figure, member, priority))
+    return new_id
+  }
+
+  if not shared.requesters.has(member) { @check_quota(member) }
+  _ = @jobs.update(id, job => job.join(member, priority))
+  id
+}
+
+fn State.check_quota(self, member: Member) fails Rejection {
+  if @jobs.count_by(it => it.requester, member) >= max_requests_per_member { fail Rejection.quota }
 }
 
 // The digest only narrows the search. Whether two requests merge depends on the figures themselves.
-fn State.job_for(self, figure: Figure) -> JobId? {
+fn State.job_for(self, figure: Figure) -> (JobId, Job)? {
   (id, job) = try @jobs.find(it => it.figure, figure.digest())
-  if job.figure == figure { id } else { none }
+  if job.figure == figure { (id, job) } else { none }
+}
+
+pub fn State.withdraw(edit self, member: Member, id: JobId) fails Rejection {
+  match @job_of(member, id).without(member) {
+    some(job) => @jobs.put(id, job)
+    none => @jobs.remove(id)
+  }
 }

@@ -2,11 +2,11 @@
 import error
 import net
 import server/listener
-import server/rules
 import ./access { Role, Roster }
-import ./protocol { MemberCommand }
+import ./job { Member }
+import ./member
+import ./protocol
 import ./rejection { Rejection }
-import ./state { database }
 
 const max_sign_in_size = 1_024
 const max_line_size = 128 << 10
@@ -28,7 +28,7 @@ pub fn handle_connection(edit connection: listener.Connection, roster: Roster) {
 
   connection.idle_timeout = idle_timeout_once_signed_in
   connection.send("OK {name}\n")
-  if role is :member { serve_member(edit connection) }
+  if role is :member { serve_member(edit connection, name) }
 }
 
 fn sign_in(socket: net.Conn, line: [u8], roster: Roster) -> (Role, Text) {
@@ -36,11 +36,11 @@ fn sign_in(socket: net.Conn, line: [u8], roster: Roster) -> (Role, Text) {
   (role, roster.identify(socket, role, token))
 }
 
-fn serve_member(edit connection: listener.Connection) {
+fn serve_member(edit connection: listener.Connection, name: Member) {
   loop {
     connection.mark_idle()  // A shutdown doesn't wait for a connection that is between commands.
     line = connection.read_line(max_line_size)
-    reply = run(protocol.parse_member_command(line)) catch e {
+    reply = member.run(name, protocol.parse_member_command(line)) catch e {
       match e {
         // The client may be speaking another protocol, so its later lines mustn't run as commands.
         Rejection(:unknown) => return connection.send("ERR unknown\n")
@@ -53,15 +53,6 @@ fn serve_member(edit connection: listener.Connection) {
     }
 
     connection.send("{reply}\n")
-  }
-}
-
-fn run(command: MemberCommand) -> Text {
-  match command {
-    :request(figure) => {
-      id = database.change(rules.no_caller(), (state, tx) => state.request(figure, tx.new_id()))
-      "OK {id}"
-    }
   }
 }
 

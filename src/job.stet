@@ -1,0 +1,34 @@
+// One picture to make, and the members who want it.
+import server/store
+import ./figure { Figure }
+
+pub type Member = Text
+pub type Priority = Int where 0 <= it <= 9  // 9 is the most urgent.
+
+// The job's priority isn't stored, so it can't outlast the request that raised it.
+pub type Job { pub readonly figure: Figure, pub readonly requesters: Map<Member, Priority> }
+  where requesters.size > 0
+
+pub Job is store.Row
+
+pub fn Job.new(figure: Figure, member: Member, priority: Priority) -> Job {
+  Job { figure, requesters: Map.of_pairs([(member, priority)]) }
+}
+
+pub fn Job.priority(self) -> Priority {
+  // Nobody who's waiting asked for more, and somebody who's waiting asked for this much.
+  claim every _, asked in @requesters { asked <= result }
+  claim any _, asked in @requesters { asked == result }
+
+  @requesters.values().max() else panic("a job has a requester")
+}
+
+// A member has one request for a job, so asking again only changes its priority.
+pub fn Job.join(edit self, member: Member, priority: Priority) { @requesters[member] = priority }
+
+// Returns the job that the others still share, or none if there are no others.
+pub fn Job.without(self, member: Member) -> Job? {
+  var requesters = @requesters
+  requesters.swap_remove(member)
+  if requesters.is_empty() { none } else { Job { ..self, requesters } }
+}
