@@ -1,13 +1,20 @@
 // One picture to make, and the members who want it.
 import server/store
 import ./figure { Figure }
+import ./rejection { Rejection }
 
 pub type Member = Text
 pub type Priority = Int where 0 <= it <= 9  // 9 is the most urgent.
 
+pub type Stage = queued | rendering(lease_end: Moment)
+
 // The job's priority isn't stored, so it can't outlast the request that raised it.
-pub type Job { pub readonly figure: Figure, pub readonly requesters: Map<Member, Priority> }
-  where requesters.size > 0
+pub type Job {
+  pub readonly figure: Figure,
+  pub readonly requesters: Map<Member, Priority>,
+  pub readonly stage: Stage = :queued,
+  pub readonly attempt: Size = 0,  // How many times it has been handed to a renderer.
+} where requesters.size > 0
 
 pub Job is store.Row
 
@@ -31,4 +38,29 @@ pub fn Job.without(self, member: Member) -> Job? {
   var requesters = @requesters
   requesters.swap_remove(member)
   if requesters.is_empty() { none } else { Job { ..self, requesters } }
+}
+
+// ## Rendering
+
+pub fn Job.start(edit self, lease_end: Moment) {
+  require @stage is :queued
+
+  @attempt += 1
+  @stage = :rendering(lease_end)
+}
+
+// A renderer whose lease has run out still gets the job back, if nobody has taken it since.
+pub fn Job.renew(edit self, attempt: Int, lease_end: Moment) fails Rejection {
+  @check_is_current(attempt)
+  @stage = :rendering(lease_end)
+}
+
+fn Job.check_is_current(self, attempt: Int) fails Rejection {
+  if @attempt == 0 or attempt != @attempt { fail Rejection.stale }
+}
+
+pub fn Job.requeue(edit self) {
+  require @stage is :rendering(_)
+
+  @stage = :queued
 }

@@ -1,4 +1,5 @@
 // MEMBERS=name:token,… RENDERERS=name:token,… figure-queue --listen HOST:PORT [--data DIR]
+//   [--lease SECONDS]
 //
 // A queue that merges requests for the same molecule figure. README.md describes the protocol.
 import cli
@@ -8,22 +9,27 @@ import tasks
 import server/listener
 import server/saved_state
 import ./access { Roster }
+import ./renderer
 import ./state { database }
 import ./talk
 
+type LeaseSeconds = Int where 1 <= it <= 7 * 86_400
+
 data Options is cli.Cli {
-  listen: net.Address,  // where members and renderers connect
-  data: cli.File?,      // the folder that holds the jobs and pictures (data by default)
+  listen: net.Address,        // where members and renderers connect
+  data: cli.File?,            // the folder that holds the jobs and pictures (data by default)
+  lease: LeaseSeconds = 600,  // how many seconds a silent renderer keeps its job
 }
 
-fn serve(address: net.Address, roster: Roster) {
+fn serve(address: net.Address, roster: Roster, lease: Duration) {
   has_listened = listener.serve(
     address.host,
     address.port,
     talk.options,
     port => Console.line("listening on {address.line_with_port(port)}"),
-    connection => talk.handle_connection(edit connection, roster),
+    connection => talk.handle_connection(edit connection, roster, lease),
     talk.send_goodbye,
+    background: renderer.requeue_abandoned_jobs,
   )
   if not has_listened { tasks.quit(1) }
 }
@@ -34,6 +40,6 @@ fn main() {
   roster = Roster.from_env()
   folder: Path = options.data?.path() else "data"
   with saved_state.Store = database.open_in(folder, saved_state.Options {}) {
-    database.upkeep().run(() => serve(options.listen, roster))
+    database.upkeep().run(() => serve(options.listen, roster, Duration.from_seconds(options.lease)))
   }
 }

@@ -1,6 +1,6 @@
 // These tests run the real main on a simulated network, disk and clock.
 import tasks
-import server/scenarios { close, power_loss, start, write_bytes }
+import server/scenarios { close, power_loss, start, wait, write_bytes }
 
 with scenarios
 
@@ -16,6 +16,8 @@ fn with_server(scenario: fn()) {
   settings: List<Text> = [
     "--listen",
     "127.0.0.1:8090",
+    "--lease",
+    "60",
     "MEMBERS={tokens_of(members)}",
     "RENDERERS={tokens_of(renderers)}",
   ]
@@ -57,7 +59,7 @@ test "requests for the same figure share a job, even across a power loss" {
     cut_power_and_restart()
     expect request("bob", "7 1UBQ front 800x600 5..9=#FF0000 1..4=#f00") == id
     expect send("bob", "SHOW {id}") == "OK 1UBQ front 800x600 1..9=#ff0000"
-    expect send("ann", "LIST") == "OK 1\n{id} 5 7 1UBQ front 800x600"
+    expect send("ann", "LIST") == "OK 1\n{id} queued 5 7 1UBQ front 800x600"
   })
 }
 
@@ -86,7 +88,7 @@ test "a member sees and cancels only their own request" {
 
     expect request("bob", "9 1ubq front 8x6") == id
     expect send("bob", "CANCEL {id}") == "OK"
-    expect send("ann", "LIST") == "OK 1\n{id} 2 2 1UBQ front 8x6"
+    expect send("ann", "LIST") == "OK 1\n{id} queued 2 2 1UBQ front 8x6"
   })
 }
 
@@ -105,7 +107,7 @@ test "a request that races the only other requester's cancellation is kept" {
     })
 
     expect reply == "OK"
-    expect send("bob", "LIST") == "OK 1\n{id} 5 5 1UBQ front 8x6"
+    expect send("bob", "LIST") == "OK 1\n{id} queued 5 5 1UBQ front 8x6"
   })
 }
 
@@ -136,5 +138,72 @@ test "nothing runs without a known token" {
       expect reply.bytes() == "ERR denied\n"
       expect reply.is_closed()
     }
+  })
+}
+
+// ## Renderers
+
+test "renderers get the most urgent job first, and then the oldest" {
+  with_server(() => {
+    low = request("ann", "1 low front 8x6")
+    older = request("ann", "5 older front 8x6")
+    newer = request("ann", "5 newer front 8x6")
+    raised = request("ann", "0 raised front 8x6 1..2=#00f")
+    _ = request("bob", "6 raised front 8x6 2=#00f 1=#00f")
+    _ = request("cy", "9 low front 8x6")
+    expect send("cy", "CANCEL {low}") == "OK"
+
+    expect send("gpu1", "TAKE") == "OK {raised} 1 60 raised front 8x6 1..2=#0000ff"
+    for id in [older, newer, low] { expect send("gpu1", "TAKE").starts_with("OK {id} 1 ") }
+    expect send("gpu1", "TAKE") == "NONE"
+  })
+}
+
+test "of two renderers that ask at once, only one gets the job" {
+  with_server(() => {
+    id = request("ann", "5 m front 8x6")
+    replies = simulate(only: [], () => tasks.map(renderers, name => send(name, "TAKE")))
+    expect replies.sorted() == ["NONE", "OK {id} 1 60 m front 8x6"]
+  })
+}
+
+test "a job goes back in the queue when its renderer falls silent, even across a power loss" {
+  with_server(() => {
+    id = request("ann", "5 m front 8x6")
+    expect send("gpu1", "RENEW {id} 0") == "ERR stale"
+    expect send("gpu1", "TAKE") == "OK {id} 1 60 m front 8x6"
+    wait(50s)
+    expect send("gpu1", "RENEW {id} 1") == "OK 60"
+
+    cut_power_and_restart()
+    wait(45s)
+    expect request("bob", "3 m front 8x6") == id
+    expect send("bob", "LIST") == "OK 1\n{id} rendering 3 5 m front 8x6"
+    expect send("gpu2", "TAKE") == "NONE"
+
+    wait(20s)
+    expect send("gpu2", "TAKE") == "OK {id} 2 60 m front 8x6"
+    expect send("gpu1", "RENEW {id} 1") == "ERR stale"
+  })
+}
+
+test "a late renderer keeps a job that nobody else took, until nobody wants it" {
+  with_server(() => {
+    id = request("ann", "5 m front 8x6")
+    _ = send("gpu1", "TAKE")
+    wait(70s)
+    expect send("gpu1", "RENEW {id} 1") == "OK 60"
+    expect send("gpu2", "TAKE") == "NONE"
+
+    expect send("ann", "CANCEL {id}") == "OK"
+    expect send("gpu1", "RENEW {id} 1") == "ERR missing"
+  })
+}
+
+test "members and renderers can't use each other's commands" {
+  with_server(() => {
+    id = request("ann", "5 m front 8x6")
+    expect send("bob", "TAKE") == "ERR unknown"
+    expect send("gpu1", "CANCEL {id}") == "ERR unknown"
   })
 }

@@ -1,6 +1,6 @@
 // Carries out a member's commands, and words their replies.
 import server/rules
-import ./job { Job, Member }
+import ./job { Job, Member, Stage }
 import ./protocol { MemberCommand }
 import ./state { database, JobId }
 
@@ -34,5 +34,10 @@ fn listing(lines: [Text]) -> Text {
 }
 
 fn request_line(member: Member, id: JobId, job: Job) -> Text {
-  "{id} {job.requesters[member]} {job.priority()} {job.figure.settings_text()}"
+  "{id} {stage_word(job.stage)} {job.requesters[member]} {job.priority()} {job.figure.settings_text()}"
+}
+
+table stage_word(stage: Stage) -> Str {
+  :queued       => "queued"
+  :rendering(_) => "rendering"
 }

@@ -8,6 +8,7 @@ import ./state { JobId }
 const job_id_size = 32
 
 pub type MemberCommand = request(Priority, Figure) | cancel(JobId) | list | show(JobId)
+pub type RendererCommand = take_job | renew(JobId, attempt: Int)
 
 // Returns the role and the token in a connection's first line.
 pub fn parse_sign_in(line: [u8]) -> (Role, Text) fails Rejection {
@@ -30,6 +31,17 @@ pub fn parse_member_command(line: [u8]) -> MemberCommand fails Rejection {
     else => fail Rejection.unknown
   }
 }
+
+pub fn parse_renderer_command(line: [u8]) -> RendererCommand fails Rejection {
+  match (line.utf8() else fail Rejection.unknown).words().list() {
+    ["TAKE"] => :take_job
+    ["RENEW", id, attempt] => :renew(parse_id(id), parse_attempt(attempt))
+    ["TAKE" | "RENEW", ..] => fail Rejection.arguments
+    else => fail Rejection.unknown
+  }
+}
+
+fn parse_attempt(word: Str) -> Int fails Rejection { word.to_int() else fail Rejection.arguments }
 
 fn parse_priority(word: Str) -> Priority? { Priority.of(try word.parse_digits(10)) }
 

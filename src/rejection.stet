@@ -12,3 +12,4 @@ pub type Rejection =
   | color      // A color is missing or malformed.
   | missing    // The caller has no such job.
   | quota      // The member has too many open requests.
+  | stale      // That isn't the job's latest attempt, so another renderer may have it.

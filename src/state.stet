@@ -10,12 +10,21 @@ const max_requests_per_member = 1_000
 // Later ids sort after earlier ones, and none is used twice.
 pub type JobId = Text
 
-data JobIndexes { figure: store.Index<[u8; 32]>, requester: store.Index<Member> }
+data JobIndexes {
+  figure: store.Index<[u8; 32]>,
+  requester: store.Index<Member>,
+  queue: store.Index<(Int, JobId)>,  // The most urgent job comes first, and then the oldest.
+  lease_end: store.Due,
+}
 
 JobIndexes is store.Indexes<JobId, Job> {
-  fn add_keys(edit self, _id: JobId, job: Job) {
+  fn add_keys(edit self, id: JobId, job: Job) {
     @figure.add_unique(job.figure.digest())
     for member, _ in job.requesters { @requester.add(member) }
+    match job.stage {
+      :queued => @queue.add((-job.priority(), id))
+      :rendering(lease_end) => @lease_end.add(lease_end)
+    }
   }
 }
 
@@ -83,4 +92,27 @@ pub fn State.withdraw(edit self, member: Member, id: JobId) fails Rejection {
     some(job) => @jobs.put(id, job)
     none => @jobs.remove(id)
   }
+}
+
+// ## Renderers
+
+// Hands out the job at the front of the queue, if there is one.
+pub fn State.start_next(edit self, lease_end: Moment) -> (JobId, Job)? {
+  id = try @next_in_queue()
+  var job = @jobs.get(id) else panic("a job in the queue exists")
+  job.start(lease_end)
+  @jobs.put(id, job)
+  (id, job)
+}
+
+pub fn State.next_in_queue(self) -> JobId? { @jobs.all_by(it => it.queue).limit(1).keys().first() }
+
+pub fn State.renew(edit self, id: JobId, attempt: Int, lease_end: Moment) fails Rejection {
+  if not @jobs.update(id, job => job.renew(attempt, lease_end)) { fail Rejection.missing }
+}
+
+pub fn State.lease_ends(self) -> store.Times<JobId> { @jobs.times(it => it.lease_end) }
+
+pub fn State.requeue(edit self, id: JobId) {
+  if not @jobs.update(id, job => job.requeue()) { panic("a job whose lease has ended exists") }
 }

@@ -3,10 +3,10 @@ import error
 import net
 import server/listener
 import ./access { Role, Roster }
-import ./job { Member }
 import ./member
 import ./protocol
 import ./rejection { Rejection }
+import ./renderer
 
 const max_sign_in_size = 1_024
 const max_line_size = 128 << 10
@@ -19,7 +19,7 @@ pub const options: listener.Options = listener.Options {
   memory_per_connection: 2 * max_line_size,
 }
 
-pub fn handle_connection(edit connection: listener.Connection, roster: Roster) {
+pub fn handle_connection(edit connection: listener.Connection, roster: Roster, lease: Duration) {
   connection.mark_idle()
   line = connection.read_line(max_sign_in_size)
   (role, name) = sign_in(connection.socket, line, roster) catch reason {
@@ -28,7 +28,7 @@ pub fn handle_connection(edit connection: listener.Connection, roster: Roster) {
 
   connection.idle_timeout = idle_timeout_once_signed_in
   connection.send("OK {name}\n")
-  if role is :member { serve_member(edit connection, name) }
+  serve(edit connection, role, name, lease)
 }
 
 fn sign_in(socket: net.Conn, line: [u8], roster: Roster) -> (Role, Text) {
@@ -36,11 +36,11 @@ fn sign_in(socket: net.Conn, line: [u8], roster: Roster) -> (Role, Text) {
   (role, roster.identify(socket, role, token))
 }
 
-fn serve_member(edit connection: listener.Connection, name: Member) {
+fn serve(edit connection: listener.Connection, role: Role, name: Text, lease: Duration) {
   loop {
     connection.mark_idle()  // A shutdown doesn't wait for a connection that is between commands.
     line = connection.read_line(max_line_size)
-    reply = member.run(name, protocol.parse_member_command(line)) catch e {
+    reply = respond(role, name, line, lease) catch e {
       match e {
         // The client may be speaking another protocol, so its later lines mustn't run as commands.
         Rejection(:unknown) => return connection.send("ERR unknown\n")
@@ -53,6 +53,13 @@ fn serve_member(edit connection: listener.Connection, name: Member) {
     }
 
     connection.send("{reply}\n")
+  }
+}
+
+fn respond(role: Role, name: Text, line: [u8], lease: Duration) -> Text {
+  match role {
+    :member => member.run(name, protocol.parse_member_command(line))
+    :renderer => renderer.run(protocol.parse_renderer_command(line), lease)
   }
 }
 

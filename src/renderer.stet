@@ -1,0 +1,31 @@
+// Carries out a renderer's commands, and words their replies.
+import server/jobs
+import server/rules
+import ./protocol { RendererCommand }
+import ./state { database }
+
+pub fn run(command: RendererCommand, lease: Duration) -> Text {
+  match command {
+    :take_job => take_job(lease) else "NONE"
+    :renew(id, attempt) => {
+      database.change(rules.no_caller(), (state, tx) => {
+        tx.allow_when_full()
+        state.renew(id, attempt, tx.now + lease)
+      })
+
+      "OK {lease.seconds()}"
+    }
+  }
+}
+
+fn take_job(lease: Duration) -> Text? {
+  (id, job) =
+    try database.change(rules.no_caller(), (state, tx) => state.start_next(tx.now + lease))
+  "OK {id} {job.attempt} {lease.seconds()} {job.figure.text()}"
+}
+
+// Runs until the server stops. A lease isn't tied to a connection, so a renderer may hang up while
+// it works.
+pub fn requeue_abandoned_jobs() {
+  jobs.when_due(database, state => state.lease_ends(), (state, _, id) => state.requeue(id))
+}
