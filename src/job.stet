@@ -6,7 +6,11 @@ import ./rejection { Rejection }
 pub type Member = Text
 pub type Priority = Int where 0 <= it <= 9  // 9 is the most urgent.
 
-pub type Stage = queued | rendering(lease_end: Moment)
+pub const max_picture_size = 32 << 20
+
+pub type PictureSize = Int where 1 <= it <= max_picture_size
+pub type Outcome = ready(PictureSize)
+pub type Stage = queued | rendering(lease_end: Moment) | finished(Outcome)
 
 // The job's priority isn't stored, so it can't outlast the request that raised it.
 pub type Job {
@@ -56,6 +60,7 @@ pub fn Job.renew(edit self, attempt: Int, lease_end: Moment) fails Rejection {
 }
 
 fn Job.check_is_current(self, attempt: Int) fails Rejection {
+  if @stage is :finished(_) { fail Rejection.finished }
   if @attempt == 0 or attempt != @attempt { fail Rejection.stale }
 }
 
@@ -63,4 +68,11 @@ pub fn Job.requeue(edit self) {
   require @stage is :rendering(_)
 
   @stage = :queued
+}
+
+// The first picture counts, whichever attempt made it. A late one is as good as any, and was slow
+// to make.
+pub fn Job.deliver(edit self, size: PictureSize) fails Rejection {
+  if @stage is :finished(_) { fail Rejection.finished }
+  @stage = :finished(:ready(size))
 }

@@ -8,6 +8,7 @@ import system
 import tasks
 import server/listener
 import server/saved_state
+import server/saved_state_disk
 import ./access { Roster }
 import ./renderer
 import ./state { database }
@@ -39,7 +40,7 @@ fn main() {
   options = cli.read<Options>("figure-queue")
   roster = Roster.from_env()
   folder: Path = options.data?.path() else "data"
-  with saved_state.Store = database.open_in(folder, saved_state.Options {}) {
+  with saved_state.Store = saved_state_disk.open_in(database, folder) {
     database.upkeep().run(() => serve(options.listen, roster, Duration.from_seconds(options.lease)))
   }
 }

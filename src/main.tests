@@ -207,3 +207,83 @@ test "members and renderers can't use each other's commands" {
     expect send("gpu1", "CANCEL {id}") == "ERR unknown"
   })
 }
+
+// ## Results
+
+fn deliver(renderer: Str, id: Str, picture: [u8]) -> Text {
+  message = concat(["DELIVER {id} {picture.size}\n", picture])
+  write_bytes(renderer, message, 5s).bytes().utf8_lossy().trim_end()
+}
+
+fn has_picture(member: Str, id: Str, picture: [u8]) -> Bool {
+  write_bytes(member, "FETCH {id}\n", 5s).bytes() == concat(["OK {picture.size}\n", picture])
+}
+
+test "a picture stays in each inbox until that member confirms it or withdraws" {
+  with_server(() => {
+    picture: List<u8> = [0x89, 'P', 'N', 'G', '\r', '\n', 0, 0xff]
+    id = request("ann", "5 m front 8x6")
+    _ = request("bob", "5 m front 8x6")
+    _ = send("gpu1", "TAKE")
+    for command in ["FETCH", "CONFIRM"] { expect send("ann", "{command} {id}") == "ERR unfinished" }
+    expect send("ann", "INBOX") == "OK 0"
+
+    expect deliver("gpu1", id, picture) == "OK"
+    expect send("cy", "FETCH {id}") == "ERR missing"
+    expect has_picture("ann", id, picture)
+    expect send("ann", "INBOX") == "OK 1\n{id} ready m front 8x6 8"
+    expect send("ann", "CONFIRM {id}") == "OK"
+    expect send("ann", "INBOX") == "OK 0"
+    expect send("ann", "FETCH {id}") == "ERR missing"
+
+    cut_power_and_restart()
+    expect has_picture("bob", id, picture)
+
+    // A latecomer gets the picture that's kept, with no new render.
+    expect request("cy", "5 m front 8x6") == id
+    expect send("bob", "CANCEL {id}") == "OK"
+    expect has_picture("cy", id, picture)
+    expect send("gpu1", "TAKE") == "NONE"
+
+    expect send("cy", "CONFIRM {id}") == "OK"
+    expect request("cy", "5 m front 8x6") != id
+  })
+}
+
+test "the first picture counts, even from a renderer whose lease has ended" {
+  with_server(() => {
+    id = request("ann", "5 m front 8x6")
+    _ = send("gpu1", "TAKE")
+    wait(70s)
+    expect send("gpu2", "TAKE") == "OK {id} 2 60 m front 8x6"
+    expect deliver("gpu1", id, "first") == "OK"
+    expect send("gpu2", "RENEW {id} 2") == "ERR finished"
+    expect deliver("gpu2", id, "second") == "ERR finished"
+
+    wait(70s)
+    expect send("gpu2", "TAKE") == "NONE"
+    expect has_picture("ann", id, "first")
+  })
+}
+
+test "a picture that's cut off isn't delivered" {
+  with_server(() => {
+    id = request("ann", "5 m front 8x6")
+    _ = send("gpu1", "TAKE")
+    expect send("gpu1", "DELIVER {id} 100\nhalf") == ""
+    close("gpu1")
+    expect send("ann", "FETCH {id}") == "ERR unfinished"
+  })
+}
+
+test "a refused picture's bytes don't run as commands" {
+  with_server(() => {
+    id = request("ann", "5 m front 8x6")
+    expect deliver("gpu1", "0".repeat(32), "TAKE\n") == "ERR missing"
+
+    reply = write_bytes("gpu1", "DELIVER {id} {each(0, (32 << 20) + 1)}\nTAKE\n", 5s)
+    expect reply.bytes() == "ERR size\n"
+    expect reply.is_closed()
+    expect send("ann", "LIST") == "OK 1\n{id} queued 5 5 m front 8x6"
+  })
+}

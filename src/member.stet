@@ -1,11 +1,13 @@
 // Carries out a member's commands, and words their replies.
+import server/listener
 import server/rules
+import server/store
 import ./job { Job, Member, Stage }
 import ./protocol { MemberCommand }
 import ./state { database, JobId }
 
-pub fn run(member: Member, command: MemberCommand) -> Text {
-  match command {
+pub fn respond(edit connection: listener.Connection, member: Member, command: MemberCommand) {
+  reply: Text = match command {
     :request(priority, figure) => {
       id = database.change(rules.no_caller(), (state, tx) => {
         state.request(member, priority, figure, tx.new_id())
@@ -21,9 +23,29 @@ pub fn run(member: Member, command: MemberCommand) -> Text {
 
       "OK"
     }
+    :confirm(id) => {
+      database.change(rules.no_caller(), (state, tx) => {
+        tx.allow_when_full()
+        state.confirm(member, id)
+      })
+
+      "OK"
+    }
     :list => listing(database.state().jobs_of(member, (id, job) => request_line(member, id, job)))
+    :inbox => listing(database.state().inbox_of(member, inbox_line))
     :show(id) => "OK {database.state().job_of(member, id).figure.text()}"
+    :fetch(id) => return send_picture(edit connection, member, id)
   }
+
+  connection.send("{reply}\n")
+}
+
+fn send_picture(edit connection: listener.Connection, member: Member, id: JobId) {
+  // The store holds the row as it's saved while it makes the copy that it returns.
+  connection.reserve_memory(2 * database.state().picture_size(member, id))
+  picture = store.read_state(database.state(), state => state.picture(member, id))
+  connection.send("OK {picture.size}\n")
+  connection.send(picture)
 }
 
 fn listing(lines: [Text]) -> Text {
@@ -37,7 +59,17 @@ fn request_line(member: Member, id: JobId, job: Job) -> Text {
   "{id} {stage_word(job.stage)} {job.requesters[member]} {job.priority()} {job.figure.settings_text()}"
 }
 
+fn inbox_line(id: JobId, job: Job) -> Text {
+  :finished(outcome) = job.stage else panic("a job in an inbox is finished")
+  detail = match outcome {
+    :ready(size) => "{size}"
+  }
+
+  "{id} {stage_word(job.stage)} {job.figure.settings_text()} {detail}"
+}
+
 table stage_word(stage: Stage) -> Str {
-  :queued       => "queued"
-  :rendering(_) => "rendering"
+  :queued              => "queued"
+  :rendering(_)        => "rendering"
+  :finished(:ready(_)) => "ready"
 }

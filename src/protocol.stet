@@ -1,14 +1,22 @@
 // Parses a line into a command.
 import ./access { Role }
 import ./figure { Figure }
-import ./job { Priority }
+import ./job { PictureSize, Priority }
 import ./rejection { Rejection }
 import ./state { JobId }
 
 const job_id_size = 32
 
-pub type MemberCommand = request(Priority, Figure) | cancel(JobId) | list | show(JobId)
-pub type RendererCommand = take_job | renew(JobId, attempt: Int)
+pub type MemberCommand =
+  | request(Priority, Figure)
+  | cancel(JobId)
+  | list
+  | show(JobId)
+  | inbox
+  | fetch(JobId)
+  | confirm(JobId)
+
+pub type RendererCommand = take_job | renew(JobId, attempt: Int) | deliver(JobId, PictureSize)
 
 // Returns the role and the token in a connection's first line.
 pub fn parse_sign_in(line: [u8]) -> (Role, Text) fails Rejection {
@@ -27,7 +35,11 @@ pub fn parse_member_command(line: [u8]) -> MemberCommand fails Rejection {
     ["CANCEL", id] => :cancel(parse_id(id))
     ["LIST"] => :list
     ["SHOW", id] => :show(parse_id(id))
-    ["REQUEST" | "CANCEL" | "LIST" | "SHOW", ..] => fail Rejection.arguments
+    ["INBOX"] => :inbox
+    ["FETCH", id] => :fetch(parse_id(id))
+    ["CONFIRM", id] => :confirm(parse_id(id))
+    ["REQUEST" | "CANCEL" | "LIST" | "SHOW" | "INBOX" | "FETCH" | "CONFIRM", ..] =>
+      fail Rejection.arguments
     else => fail Rejection.unknown
   }
 }
@@ -36,10 +48,14 @@ pub fn parse_renderer_command(line: [u8]) -> RendererCommand fails Rejection {
   match (line.utf8() else fail Rejection.unknown).words().list() {
     ["TAKE"] => :take_job
     ["RENEW", id, attempt] => :renew(parse_id(id), parse_attempt(attempt))
-    ["TAKE" | "RENEW", ..] => fail Rejection.arguments
+    ["DELIVER", id, size] =>
+      :deliver(parse_id(id), parse_picture_size(size) else fail Rejection.size)
+    ["TAKE" | "RENEW" | "DELIVER", ..] => fail Rejection.arguments
     else => fail Rejection.unknown
   }
 }
+
+fn parse_picture_size(word: Str) -> PictureSize? { PictureSize.of(try word.parse_digits(10)) }
 
 fn parse_attempt(word: Str) -> Int fails Rejection { word.to_int() else fail Rejection.arguments }
 

@@ -1,11 +1,12 @@
 // Carries out a renderer's commands, and words their replies.
 import server/jobs
+import server/listener
 import server/rules
 import ./protocol { RendererCommand }
 import ./state { database }
 
-pub fn run(command: RendererCommand, lease: Duration) -> Text {
-  match command {
+pub fn respond(edit connection: listener.Connection, command: RendererCommand, lease: Duration) {
+  reply: Text = match command {
     :take_job => take_job(lease) else "NONE"
     :renew(id, attempt) => {
       database.change(rules.no_caller(), (state, tx) => {
@@ -15,7 +16,14 @@ pub fn run(command: RendererCommand, lease: Duration) -> Text {
 
       "OK {lease.seconds()}"
     }
+    :deliver(id, size) => {
+      picture = connection.read_exact(size)
+      database.change(rules.no_caller(), (state, _) => state.deliver(id, picture))
+      "OK"
+    }
   }
+
+  connection.send("{reply}\n")
 }
 
 fn take_job(lease: Duration) -> Text? {

@@ -2,7 +2,7 @@
 import server/saved_state
 import server/store
 import ./figure { Figure }
-import ./job { Job, Member, Priority }
+import ./job { Job, Member, PictureSize, Priority }
 import ./rejection { Rejection }
 
 const max_requests_per_member = 1_000
@@ -13,6 +13,7 @@ pub type JobId = Text
 data JobIndexes {
   figure: store.Index<[u8; 32]>,
   requester: store.Index<Member>,
+  inbox: store.Index<Member>,
   queue: store.Index<(Int, JobId)>,  // The most urgent job comes first, and then the oldest.
   lease_end: store.Due,
 }
@@ -24,11 +25,17 @@ JobIndexes is store.Indexes<JobId, Job> {
     match job.stage {
       :queued => @queue.add((-job.priority(), id))
       :rendering(lease_end) => @lease_end.add(lease_end)
+      :finished(_) => for member, _ in job.requesters { @inbox.add(member) }
     }
   }
 }
 
-pub type State { jobs: store.Table<JobId, Job, store.InMemory, JobIndexes> = store.Table() }
+data Picture { bytes: List<u8> }
+
+pub type State {
+  jobs: store.Table<JobId, Job, store.InMemory, JobIndexes> = store.Table(),
+  pictures: store.Table<JobId, Picture, store.OnDisk> = store.Table(),
+}
 
 pub State is store.Tables
 
@@ -56,6 +63,24 @@ pub fn State.job_of(self, member: Member, id: JobId) -> Job fails Rejection {
 // Describes each of a member's jobs, oldest first.
 pub fn State.jobs_of(self, member: Member, describe: fn(JobId, Job) -> Text) -> List<Text> {
   @jobs.all_with_key(it => it.requester, member).map(row => describe(row.key(), row.value()))
+}
+
+// Describes each of a member's finished jobs, oldest first.
+pub fn State.inbox_of(self, member: Member, describe: fn(JobId, Job) -> Text) -> List<Text> {
+  @jobs.all_with_key(it => it.inbox, member).map(row => describe(row.key(), row.value()))
+}
+
+pub fn State.picture_size(self, member: Member, id: JobId) -> PictureSize fails Rejection {
+  match @job_of(member, id).stage {
+    :queued | :rendering(_) => fail Rejection.unfinished
+    :finished(:ready(size)) => size
+  }
+}
+
+pub fn State.picture(self, member: Member, id: JobId) -> List<u8> fails Rejection {
+  _ = @picture_size(member, id)
+  picture = @pictures.get(id) else panic("a job that's ready has a picture")
+  picture.bytes
 }
 
 // Returns the id of the job that makes this figure, which is `new_id` if there wasn't one.
@@ -90,8 +115,16 @@ fn State.job_for(self, figure: Figure) -> (JobId, Job)? {
 pub fn State.withdraw(edit self, member: Member, id: JobId) fails Rejection {
   match @job_of(member, id).without(member) {
     some(job) => @jobs.put(id, job)
-    none => @jobs.remove(id)
+    none => {
+      @jobs.remove(id)
+      @pictures.remove(id)
+    }
   }
+}
+
+pub fn State.confirm(edit self, member: Member, id: JobId) fails Rejection {
+  if @job_of(member, id).stage is not :finished(_) { fail Rejection.unfinished }
+  @withdraw(member, id)
 }
 
 // ## Renderers
@@ -109,6 +142,12 @@ pub fn State.next_in_queue(self) -> JobId? { @jobs.all_by(it => it.queue).limit(
 
 pub fn State.renew(edit self, id: JobId, attempt: Int, lease_end: Moment) fails Rejection {
   if not @jobs.update(id, job => job.renew(attempt, lease_end)) { fail Rejection.missing }
+}
+
+pub fn State.deliver(edit self, id: JobId, bytes: [u8]) fails Rejection {
+  size = PictureSize.of(bytes.size) else fail Rejection.size
+  if not @jobs.update(id, job => job.deliver(size)) { fail Rejection.missing }
+  @pictures.insert(id, Picture { bytes: copy bytes })
 }
 
 pub fn State.lease_ends(self) -> store.Times<JobId> { @jobs.times(it => it.lease_end) }

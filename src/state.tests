@@ -45,3 +45,15 @@ test "a member at their quota can't add or join a job, but can change a priority
   state.withdraw("ann", "m0")
   expect state.ask("ann", 1, "new") == "new"
 }
+
+test "a picture is removed with its last requester" {
+  var state = State {}
+  for member in ["ann", "bob"] { _ = state.ask(member, 1, "a") }
+  state.deliver("a", "png")
+
+  state.confirm("ann", "a")
+  expect state.picture("bob", "a") == "png"
+
+  if each(true, false) { state.confirm("bob", "a") } else { state.withdraw("bob", "a") }
+  expect state.jobs.size() == 0 and state.pictures.size() == 0
+}

@@ -3,6 +3,7 @@ import error
 import net
 import server/listener
 import ./access { Role, Roster }
+import ./job { Member }
 import ./member
 import ./protocol
 import ./rejection { Rejection }
@@ -23,12 +24,15 @@ pub fn handle_connection(edit connection: listener.Connection, roster: Roster, l
   connection.mark_idle()
   line = connection.read_line(max_sign_in_size)
   (role, name) = sign_in(connection.socket, line, roster) catch reason {
-    return connection.send("ERR {reason.name}\n")
+    return refuse(edit connection, reason)
   }
 
   connection.idle_timeout = idle_timeout_once_signed_in
   connection.send("OK {name}\n")
-  serve(edit connection, role, name, lease)
+  match role {
+    :member => serve_member(edit connection, name)
+    :renderer => serve_renderer(edit connection, lease)
+  }
 }
 
 fn sign_in(socket: net.Conn, line: [u8], roster: Roster) -> (Role, Text) {
@@ -36,30 +40,53 @@ fn sign_in(socket: net.Conn, line: [u8], roster: Roster) -> (Role, Text) {
   (role, roster.identify(socket, role, token))
 }
 
-fn serve(edit connection: listener.Connection, role: Role, name: Text, lease: Duration) {
+fn serve_member(edit connection: listener.Connection, name: Member) {
   loop {
-    connection.mark_idle()  // A shutdown doesn't wait for a connection that is between commands.
-    line = connection.read_line(max_line_size)
-    reply = respond(role, name, line, lease) catch e {
-      match e {
-        // The client may be speaking another protocol, so its later lines mustn't run as commands.
-        Rejection(:unknown) => return connection.send("ERR unknown\n")
-        Rejection(reason) => "ERR {reason.name}"
-        error.Error(failure) => {
-          Log.line("the store failed: {failure}")
-          if failure.had_no_effect() { "ERR busy" } else { "ERR unsure" }
-        }
-      }
+    command = protocol.parse_member_command(next_line(edit connection)) catch Rejection(reason) {
+      refuse(edit connection, reason)
+
+      // A typo in an argument is forgiven, but this client may be speaking another protocol.
+      if reason is :unknown { return }
+      continue
     }
 
-    connection.send("{reply}\n")
+    reporting_failures(edit connection, client => member.respond(edit client, name, command))
   }
 }
 
-fn respond(role: Role, name: Text, line: [u8], lease: Duration) -> Text {
-  match role {
-    :member => member.run(name, protocol.parse_member_command(line))
-    :renderer => renderer.run(protocol.parse_renderer_command(line), lease)
+fn serve_renderer(edit connection: listener.Connection, lease: Duration) {
+  loop {
+    command = protocol.parse_renderer_command(next_line(edit connection)) catch Rejection(reason) {
+      // A picture may follow this line, and its bytes mustn't run as commands.
+      return refuse(edit connection, reason)
+    }
+
+    reporting_failures(edit connection, client => renderer.respond(edit client, command, lease))
+  }
+}
+
+fn next_line(edit connection: listener.Connection) -> List<u8> {
+  connection.mark_idle()  // A shutdown doesn't wait for a connection that is between commands.
+  connection.read_line(max_line_size)
+}
+
+fn refuse(edit connection: listener.Connection, reason: Rejection) {
+  connection.send("ERR {reason.name}\n")
+}
+
+fn reporting_failures(
+  edit connection: listener.Connection,
+  respond: fn(edit listener.Connection) fails Rejection | error.Error | listener.EndReason,
+) {
+  respond(edit connection) catch e {
+    match e {
+      Rejection(reason) => refuse(edit connection, reason)
+      error.Error(failure) => {
+        Log.line("the store failed: {failure}")
+        connection.send(if failure.had_no_effect() { "ERR busy\n" } else { "ERR unsure\n" })
+      }
+      listener.EndReason(reason) => fail reason
+    }
   }
 }
 
