@@ -7,9 +7,11 @@ pub type Member = Text
 pub type Priority = Int where 0 <= it <= 9  // 9 is the most urgent.
 
 pub const max_picture_size = 32 << 20
+const max_reason_size = 1_000
 
 pub type PictureSize = Int where 1 <= it <= max_picture_size
-pub type Outcome = ready(PictureSize)
+pub type Reason = Text where 1 <= it.size <= max_reason_size
+pub type Outcome = ready(PictureSize) | failed(Reason)
 pub type Stage = queued | rendering(lease_end: Moment) | finished(Outcome)
 
 // The job's priority isn't stored, so it can't outlast the request that raised it.
@@ -33,6 +35,9 @@ pub fn Job.priority(self) -> Priority {
 
   @requesters.values().max() else panic("a job has a requester")
 }
+
+// A request never joins a job that has failed, so asking again is the way to retry.
+pub fn Job.has_failed(self) -> Bool { @stage is :finished(:failed(_)) }
 
 // A member has one request for a job, so asking again only changes its priority.
 pub fn Job.join(edit self, member: Member, priority: Priority) { @requesters[member] = priority }
@@ -75,4 +80,10 @@ pub fn Job.requeue(edit self) {
 pub fn Job.deliver(edit self, size: PictureSize) fails Rejection {
   if @stage is :finished(_) { fail Rejection.finished }
   @stage = :finished(:ready(size))
+}
+
+// Only the latest attempt can fail the job, since another renderer may be about to succeed.
+pub fn Job.give_up(edit self, attempt: Int, reason: Reason) fails Rejection {
+  @check_is_current(attempt)
+  @stage = :finished(:failed(reason))
 }

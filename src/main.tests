@@ -287,3 +287,39 @@ test "a refused picture's bytes don't run as commands" {
     expect send("ann", "LIST") == "OK 1\n{id} queued 5 5 m front 8x6"
   })
 }
+
+test "a failure reaches each inbox, and asking again starts a new job" {
+  with_server(() => {
+    id = request("ann", "5 m front 8x6")
+    _ = request("bob", "5 m front 8x6")
+    _ = send("gpu1", "TAKE")
+    expect send("gpu1", "FAIL {id} 1 no such structure") == "OK"
+    expect send("ann", "FETCH {id}") == "ERR failed"
+
+    retry = request("ann", "5 m front 8x6")
+    expect send("ann", "CONFIRM {id}") == "OK"
+    expect send("bob", "INBOX") == "OK 1\n{id} failed m front 8x6 no such structure"
+    expect send("gpu1", "TAKE") == "OK {retry} 1 60 m front 8x6"
+  })
+}
+
+test "a renderer that lost its job can't fail it" {
+  with_server(() => {
+    id = request("ann", "5 m front 8x6")
+    _ = send("gpu1", "TAKE")
+    wait(70s)
+    _ = send("gpu2", "TAKE")
+    expect send("gpu1", "FAIL {id} 1 out of memory") == "ERR stale"
+    expect deliver("gpu2", id, "png") == "OK"
+    expect send("gpu2", "FAIL {id} 2 too late") == "ERR finished"
+  })
+}
+
+test "a reason has to be short and safe to print" {
+  with_server(() => {
+    id = request("ann", "5 m front 8x6")
+    _ = send("gpu1", "TAKE")
+    reason = each("", "x".repeat(1_001), "{Char(u8(0x1b))}[2J")
+    expect send("gpu1", "FAIL {id} 1 {reason}") == "ERR message"
+  })
+}

@@ -63,13 +63,15 @@ fn inbox_line(id: JobId, job: Job) -> Text {
   :finished(outcome) = job.stage else panic("a job in an inbox is finished")
   detail = match outcome {
     :ready(size) => "{size}"
+    :failed(reason) => reason
   }
 
   "{id} {stage_word(job.stage)} {job.figure.settings_text()} {detail}"
 }
 
 table stage_word(stage: Stage) -> Str {
-  :queued              => "queued"
-  :rendering(_)        => "rendering"
-  :finished(:ready(_)) => "ready"
+  :queued               => "queued"
+  :rendering(_)         => "rendering"
+  :finished(:ready(_))  => "ready"
+  :finished(:failed(_)) => "failed"
 }

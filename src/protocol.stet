@@ -1,7 +1,7 @@
 // Parses a line into a command.
 import ./access { Role }
 import ./figure { Figure }
-import ./job { PictureSize, Priority }
+import ./job { PictureSize, Priority, Reason }
 import ./rejection { Rejection }
 import ./state { JobId }
 
@@ -16,7 +16,11 @@ pub type MemberCommand =
   | fetch(JobId)
   | confirm(JobId)
 
-pub type RendererCommand = take_job | renew(JobId, attempt: Int) | deliver(JobId, PictureSize)
+pub type RendererCommand =
+  | take_job
+  | renew(JobId, attempt: Int)
+  | deliver(JobId, PictureSize)
+  | give_up(JobId, attempt: Int, Reason)
 
 // Returns the role and the token in a connection's first line.
 pub fn parse_sign_in(line: [u8]) -> (Role, Text) fails Rejection {
@@ -45,17 +49,27 @@ pub fn parse_member_command(line: [u8]) -> MemberCommand fails Rejection {
 }
 
 pub fn parse_renderer_command(line: [u8]) -> RendererCommand fails Rejection {
-  match (line.utf8() else fail Rejection.unknown).words().list() {
+  words = (line.utf8() else fail Rejection.unknown).words().list()
+  match words {
     ["TAKE"] => :take_job
     ["RENEW", id, attempt] => :renew(parse_id(id), parse_attempt(attempt))
     ["DELIVER", id, size] =>
       :deliver(parse_id(id), parse_picture_size(size) else fail Rejection.size)
-    ["TAKE" | "RENEW" | "DELIVER", ..] => fail Rejection.arguments
+    ["FAIL", id, attempt, ..] =>
+      :give_up(parse_id(id), parse_attempt(attempt), parse_reason(words[3..]))
+    ["TAKE" | "RENEW" | "DELIVER" | "FAIL", ..] => fail Rejection.arguments
     else => fail Rejection.unknown
   }
 }
 
 fn parse_picture_size(word: Str) -> PictureSize? { PictureSize.of(try word.parse_digits(10)) }
+
+// A reason ends up on a member's terminal.
+fn parse_reason(words: [Str]) -> Reason fails Rejection {
+  text = words.join(" ")
+  if text.char_list().any(char => char.is_unsafe_to_print()) { fail Rejection.message }
+  Reason.of(text) else fail Rejection.message
+}
 
 fn parse_attempt(word: Str) -> Int fails Rejection { word.to_int() else fail Rejection.arguments }
 

@@ -15,3 +15,5 @@ pub type Rejection =
   | stale       // That isn't the job's latest attempt, so another renderer may have it.
   | finished    // The job already has a result.
   | unfinished  // The job has no result yet.
+  | failed      // The job has no picture, because its renderer gave up.
+  | message     // The reason for giving up is empty, too long or unsafe to print.

@@ -21,6 +21,10 @@ pub fn respond(edit connection: listener.Connection, command: RendererCommand, l
       database.change(rules.no_caller(), (state, _) => state.deliver(id, picture))
       "OK"
     }
+    :give_up(id, attempt, reason) => {
+      database.change(rules.no_caller(), (state, _) => state.give_up(id, attempt, reason))
+      "OK"
+    }
   }
 
   connection.send("{reply}\n")

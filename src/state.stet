@@ -2,7 +2,7 @@
 import server/saved_state
 import server/store
 import ./figure { Figure }
-import ./job { Job, Member, PictureSize, Priority }
+import ./job { Job, Member, PictureSize, Priority, Reason }
 import ./rejection { Rejection }
 
 const max_requests_per_member = 1_000
@@ -20,7 +20,7 @@ data JobIndexes {
 
 JobIndexes is store.Indexes<JobId, Job> {
   fn add_keys(edit self, id: JobId, job: Job) {
-    @figure.add_unique(job.figure.digest())
+    if not job.has_failed() { @figure.add_unique(job.figure.digest()) }
     for member, _ in job.requesters { @requester.add(member) }
     match job.stage {
       :queued => @queue.add((-job.priority(), id))
@@ -74,6 +74,7 @@ pub fn State.picture_size(self, member: Member, id: JobId) -> PictureSize fails 
   match @job_of(member, id).stage {
     :queued | :rendering(_) => fail Rejection.unfinished
     :finished(:ready(size)) => size
+    :finished(:failed(_)) => fail Rejection.failed
   }
 }
 
@@ -148,6 +149,10 @@ pub fn State.deliver(edit self, id: JobId, bytes: [u8]) fails Rejection {
   size = PictureSize.of(bytes.size) else fail Rejection.size
   if not @jobs.update(id, job => job.deliver(size)) { fail Rejection.missing }
   @pictures.insert(id, Picture { bytes: copy bytes })
+}
+
+pub fn State.give_up(edit self, id: JobId, attempt: Int, reason: Reason) fails Rejection {
+  if not @jobs.update(id, job => job.give_up(attempt, reason)) { fail Rejection.missing }
 }
 
 pub fn State.lease_ends(self) -> store.Times<JobId> { @jobs.times(it => it.lease_end) }
