@@ -1,6 +1,6 @@
 // These tests run the real main on a simulated network, disk and clock.
 import tasks
-import server/scenarios { close, power_loss, start, wait, write_bytes }
+import server/scenarios { checkpoint, close, power_loss, send_sigterm, start, wait, write_bytes }
 
 with scenarios
 
@@ -321,5 +321,68 @@ test "a reason has to be short and safe to print" {
     _ = send("gpu1", "TAKE")
     reason = each("", "x".repeat(1_001), "{Char(u8(0x1b))}[2J")
     expect send("gpu1", "FAIL {id} 1 {reason}") == "ERR message"
+  })
+}
+
+// ## Waiting
+
+fn receive(connection: Str) -> Text {
+  write_bytes(connection, "", 1s).bytes().utf8_lossy().trim_end()
+}
+
+test "a waiting renderer gets a new job, and a waiting member gets its result" {
+  with_server(() => {
+    expect send("gpu1", "TAKE 600") == ""
+    wait(2m)
+    id = request("ann", "5 m front 8x6")
+    expect receive("gpu1") == "OK {id} 1 60 m front 8x6"
+
+    for name in ["ann", "bob"] { expect send(name, "INBOX 600") == "" }
+    expect deliver("gpu1", id, "png") == "OK"
+    expect receive("ann") == "OK 1\n{id} ready m front 8x6 3"
+    expect receive("bob") == ""
+  })
+}
+
+test "of two waiting renderers one gets the job, and the other gets it if that one dies" {
+  with_server(() => {
+    simulate(only: [], () => {
+      for name in renderers { expect send(name, "TAKE 600") == "" }
+      id = request("ann", "5 m front 8x6")
+      expect renderers.map(name => receive(name)).sorted() == ["", "OK {id} 1 60 m front 8x6"]
+
+      wait(61s)
+      expect renderers.map(name => receive(name)).sorted() == ["", "OK {id} 2 60 m front 8x6"]
+    })
+  })
+}
+
+test "a wait ends when its time is up, or when the client sends another command" {
+  with_server(() => {
+    expect send("gpu1", "TAKE 3") == "NONE"
+    expect send("ann", "INBOX 3") == "OK 0"
+    expect send("ann", "INBOX 3601") == "ERR seconds"
+    expect send("ann", "INBOX 3600") == ""
+    expect send("ann", "CANCEL") == "OK 0\nERR arguments"
+  })
+}
+
+test "a renderer that hung up while waiting isn't given a job" {
+  with_server(() => {
+    expect send("gpu1", "TAKE 600") == ""
+    close("gpu1")
+    id = request("ann", "5 m front 8x6")
+    expect send("gpu2", "TAKE") == "OK {id} 1 60 m front 8x6"
+  })
+}
+
+test "a shutdown isn't held up by clients that are idle or waiting" {
+  with_server(() => {
+    expect send("gpu1", "TAKE 600") == ""
+    expect send("ann", "INBOX 600") == ""
+    since = checkpoint()
+    send_sigterm()
+    expect since.exit_codes() == [0]
+    expect checkpoint().at - since.at < 1_000
   })
 }

@@ -5,6 +5,7 @@ import server/store
 import ./job { Job, Member, Stage }
 import ./protocol { MemberCommand }
 import ./state { database, JobId }
+import ./waiting
 
 pub fn respond(edit connection: listener.Connection, member: Member, command: MemberCommand) {
   reply: Text = match command {
@@ -32,12 +33,24 @@ pub fn respond(edit connection: listener.Connection, member: Member, command: Me
       "OK"
     }
     :list => listing(database.state().jobs_of(member, (id, job) => request_line(member, id, job)))
-    :inbox => listing(database.state().inbox_of(member, inbox_line))
+    :inbox(wait) => {
+      wait_for_result(edit connection, member, wait)
+      listing(database.state().inbox_of(member, inbox_line))
+    }
     :show(id) => "OK {database.state().job_of(member, id).figure.text()}"
     :fetch(id) => return send_picture(edit connection, member, id)
   }
 
   connection.send("{reply}\n")
+}
+
+fn wait_for_result(edit connection: listener.Connection, member: Member, wait: Duration) {
+  deadline = Clock.monotonic() + wait
+  while not database.state().has_results_for(member) {
+    if not waiting.until(edit connection, deadline, state => state.has_results_for(member)) {
+      return
+    }
+  }
 }
 
 fn send_picture(edit connection: listener.Connection, member: Member, id: JobId) {

@@ -6,18 +6,19 @@ import ./rejection { Rejection }
 import ./state { JobId }
 
 const job_id_size = 32
+const max_wait_seconds = 3_600
 
 pub type MemberCommand =
   | request(Priority, Figure)
   | cancel(JobId)
   | list
   | show(JobId)
-  | inbox
+  | inbox(wait: Duration)
   | fetch(JobId)
   | confirm(JobId)
 
 pub type RendererCommand =
-  | take_job
+  | take_job(wait: Duration)
   | renew(JobId, attempt: Int)
   | deliver(JobId, PictureSize)
   | give_up(JobId, attempt: Int, Reason)
@@ -39,7 +40,8 @@ pub fn parse_member_command(line: [u8]) -> MemberCommand fails Rejection {
     ["CANCEL", id] => :cancel(parse_id(id))
     ["LIST"] => :list
     ["SHOW", id] => :show(parse_id(id))
-    ["INBOX"] => :inbox
+    ["INBOX"] => :inbox(0s)
+    ["INBOX", seconds] => :inbox(parse_wait(seconds))
     ["FETCH", id] => :fetch(parse_id(id))
     ["CONFIRM", id] => :confirm(parse_id(id))
     ["REQUEST" | "CANCEL" | "LIST" | "SHOW" | "INBOX" | "FETCH" | "CONFIRM", ..] =>
@@ -51,7 +53,8 @@ pub fn parse_member_command(line: [u8]) -> MemberCommand fails Rejection {
 pub fn parse_renderer_command(line: [u8]) -> RendererCommand fails Rejection {
   words = (line.utf8() else fail Rejection.unknown).words().list()
   match words {
-    ["TAKE"] => :take_job
+    ["TAKE"] => :take_job(0s)
+    ["TAKE", seconds] => :take_job(parse_wait(seconds))
     ["RENEW", id, attempt] => :renew(parse_id(id), parse_attempt(attempt))
     ["DELIVER", id, size] =>
       :deliver(parse_id(id), parse_picture_size(size) else fail Rejection.size)
@@ -69,6 +72,12 @@ fn parse_reason(words: [Str]) -> Reason fails Rejection {
   text = words.join(" ")
   if text.char_list().any(char => char.is_unsafe_to_print()) { fail Rejection.message }
   Reason.of(text) else fail Rejection.message
+}
+
+fn parse_wait(word: Str) -> Duration fails Rejection {
+  seconds = word.to_int() else fail Rejection.seconds
+  if not (0 <= seconds <= max_wait_seconds) { fail Rejection.seconds }
+  Duration.from_seconds(seconds)
 }
 
 fn parse_attempt(word: Str) -> Int fails Rejection { word.to_int() else fail Rejection.arguments }

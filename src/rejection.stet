@@ -10,6 +10,7 @@ pub type Rejection =
   | size        // The size is malformed or out of range.
   | range       // A range of residues is malformed, backward or out of range.
   | color       // A color is missing or malformed.
+  | seconds     // The time to wait is malformed or out of range.
   | missing     // The caller has no such job.
   | quota       // The member has too many open requests.
   | stale       // That isn't the job's latest attempt, so another renderer may have it.

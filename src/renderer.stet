@@ -4,10 +4,11 @@ import server/listener
 import server/rules
 import ./protocol { RendererCommand }
 import ./state { database }
+import ./waiting
 
 pub fn respond(edit connection: listener.Connection, command: RendererCommand, lease: Duration) {
   reply: Text = match command {
-    :take_job => take_job(lease) else "NONE"
+    :take_job(wait) => wait_for_job(edit connection, wait, lease) else "NONE"
     :renew(id, attempt) => {
       database.change(rules.no_caller(), (state, tx) => {
         tx.allow_when_full()
@@ -28,6 +29,17 @@ pub fn respond(edit connection: listener.Connection, command: RendererCommand, l
   }
 
   connection.send("{reply}\n")
+}
+
+// A new job wakes every waiting renderer, and those that don't get it wait again.
+fn wait_for_job(edit connection: listener.Connection, wait: Duration, lease: Duration) -> Text? {
+  deadline = Clock.monotonic() + wait
+  loop {
+    if take_job(lease) is some(reply) { return reply }
+    if not waiting.until(edit connection, deadline, state => state.next_in_queue() is not none) {
+      return none
+    }
+  }
 }
 
 fn take_job(lease: Duration) -> Text? {

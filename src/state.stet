@@ -70,6 +70,10 @@ pub fn State.inbox_of(self, member: Member, describe: fn(JobId, Job) -> Text) ->
   @jobs.all_with_key(it => it.inbox, member).map(row => describe(row.key(), row.value()))
 }
 
+pub fn State.has_results_for(self, member: Member) -> Bool {
+  @jobs.count_by(it => it.inbox, member) > 0
+}
+
 pub fn State.picture_size(self, member: Member, id: JobId) -> PictureSize fails Rejection {
   match @job_of(member, id).stage {
     :queued | :rendering(_) => fail Rejection.unfinished
