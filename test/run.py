@@ -1,0 +1,136 @@
+#!/usr/bin/env python3
+"""Runs the built server on real sockets, with the largest inputs that it allows.
+
+The test runner starts this in an empty folder, and sets PROGRAM and PORT.
+"""
+import os
+import random
+import socket
+import subprocess
+from concurrent.futures import ThreadPoolExecutor
+
+PORT = int(os.environ["PORT"])
+MEMBERS = [f"member{i}" for i in range(50)]
+MAX_LINE_SIZE = 128 << 10
+MAX_PICTURE_SIZE = 32 << 20
+MAX_RANGES = 5_000
+MAX_REQUESTS = 1_000
+
+
+def token_of(name):
+    return f"secret-token-of-{name}"
+
+
+class Server:
+    def __enter__(self):
+        tokens = {
+            "MEMBERS": ",".join(f"{name}:{token_of(name)}" for name in MEMBERS),
+            "RENDERERS": f"gpu:{token_of('gpu')}",
+        }
+        command = [os.environ["PROGRAM"], "--listen", f"127.0.0.1:{PORT}"]
+        self.process = subprocess.Popen(command, env=os.environ | tokens, stdout=subprocess.PIPE)
+        assert self.process.stdout.readline().startswith(b"listening on")
+        return self.process
+
+    def __exit__(self, *_):
+        self.process.kill()
+        self.process.wait()
+
+
+class Client:
+    def __init__(self, role, name):
+        self.socket = socket.create_connection(("127.0.0.1", PORT), timeout=60)
+        self.input = self.socket.makefile("rb")
+        assert self.ask(f"{role} {token_of(name)}") == name
+
+    def read_line(self):
+        return self.input.readline().decode().rstrip("\n")
+
+    def send(self, line, body=b""):
+        self.socket.sendall(line.encode() + b"\n" + body)
+        return self.read_line()
+
+    def ask(self, line, body=b""):
+        """Returns what follows OK in the reply."""
+        reply = self.send(line, body)
+        assert reply.startswith("OK"), f"{line[:60]} gave {reply!r}"
+        return reply[3:]
+
+    def listing(self, command):
+        return [self.read_line() for _ in range(int(self.ask(command)))]
+
+    def fetch(self, job):
+        return self.input.read(int(self.ask(f"FETCH {job}")))
+
+
+def as_each_member(act, names=MEMBERS):
+    """Has the members act at the same time, and returns their results."""
+    with ThreadPoolExecutor(len(names)) as pool:
+        return list(pool.map(lambda name: act(Client("MEMBER", name)), names))
+
+
+def gradient():
+    """Returns the most ranges that a request may have, in standard form."""
+    return [f"{3 * i}..{3 * i + 1}=#{i:06x}" for i in range(MAX_RANGES)]
+
+
+def share_largest_picture(picture):
+    def request_shuffled(member):
+        ranges = random.sample(gradient(), MAX_RANGES)
+        return member.ask(f"REQUEST 5 1ubq front 32768x32768 {' '.join(ranges)}")
+
+    [job] = set(as_each_member(request_shuffled))
+    renderer = Client("RENDERER", "gpu")
+    assert renderer.ask("TAKE") == f"{job} 1 600 1UBQ front 32768x32768 {' '.join(gradient())}"
+    assert renderer.send("TAKE") == "NONE"
+    renderer.ask(f"DELIVER {job} {len(picture)}", picture)
+    return job
+
+
+def collect_picture(job, picture):
+    def collect(member):
+        assert member.fetch(job) == picture
+        member.ask(f"CONFIRM {job}")
+        assert member.listing("LIST") == []
+
+    as_each_member(collect, MEMBERS[1:])
+    collect(Client("MEMBER", MEMBERS[0]))
+
+
+def fill_quota():
+    member = Client("MEMBER", MEMBERS[0])
+    for i in range(MAX_REQUESTS):
+        member.ask(f"REQUEST {i % 10} model{i} front 8x6 1..{i + 1}=#fff")
+    assert member.send("REQUEST 5 another front 8x6") == "ERR quota"
+    assert len(member.listing("LIST")) == MAX_REQUESTS
+
+    renderer = Client("RENDERER", "gpu")
+    for i in sorted(range(MAX_REQUESTS), key=lambda i: -(i % 10)):
+        job, _, _, structure, *_ = renderer.ask("TAKE").split()
+        assert structure == f"model{i}"
+        renderer.ask(f"DELIVER {job} 3", b"png")
+    assert len(member.listing("INBOX")) == MAX_REQUESTS
+
+
+def send_longest_line():
+    member = Client("MEMBER", MEMBERS[1])
+    assert member.send("LIST".ljust(MAX_LINE_SIZE)) == "OK 0"
+    assert member.send("LIST".ljust(MAX_LINE_SIZE + 1)) == "ERR long"
+
+
+def main():
+    picture = random.randbytes(MAX_PICTURE_SIZE)
+    with Server():
+        job = share_largest_picture(picture)
+
+    # The first server was killed, so this one has only what was saved.
+    with Server() as process:
+        collect_picture(job, picture)
+        fill_quota()
+        send_longest_line()
+        process.terminate()
+        assert process.wait(timeout=10) == 0
+
+
+if __name__ == "__main__":
+    main()
