@@ -54,11 +54,13 @@ fn wait_for_result(edit connection: listener.Connection, member: Member, wait: D
 }
 
 fn send_picture(edit connection: listener.Connection, member: Member, id: JobId) {
-  // The store holds the row as it's saved while it makes the copy that it returns.
-  connection.reserve_memory(2 * database.state().picture_size(member, id))
-  picture = store.read_state(database.state(), state => state.picture(member, id))
-  connection.send("OK {picture.size}\n")
-  connection.send(picture)
+  size = database.state().picture_size(member, id)
+  connection.reserve_memory(size)
+
+  // One read gets all of it, so a confirmation from another connection can't cut it short.
+  pieces = store.read_state(database.state(), state => state.picture(member, id))
+  connection.send("OK {size}\n")
+  for piece in pieces { connection.send(piece) }
 }
 
 fn listing(lines: [Text]) -> Text {

@@ -6,6 +6,7 @@ import ./job { Job, Member, PictureSize, Priority, Reason }
 import ./rejection { Rejection }
 
 const max_requests_per_member = 1_000
+const piece_size = 64 << 10
 
 // Later ids sort after earlier ones, and none is used twice.
 pub type JobId = Text
@@ -30,11 +31,12 @@ JobIndexes is store.Indexes<JobId, Job> {
   }
 }
 
-data Picture { bytes: List<u8> }
+// A picture is saved in pieces, because a row of many megabytes would hold up other clients.
+data Piece { bytes: List<u8> }
 
 pub type State {
   jobs: store.Table<JobId, Job, store.InMemory, JobIndexes> = store.Table(),
-  pictures: store.Table<JobId, Picture, store.OnDisk> = store.Table(),
+  pieces: store.Table<(JobId, Int), Piece, store.OnDisk> = store.Table(),
 }
 
 pub State is store.Tables
@@ -82,10 +84,10 @@ pub fn State.picture_size(self, member: Member, id: JobId) -> PictureSize fails 
   }
 }
 
-pub fn State.picture(self, member: Member, id: JobId) -> List<u8> fails Rejection {
+// Returns the picture's pieces, in order.
+pub fn State.picture(self, member: Member, id: JobId) -> List<List<u8>> fails Rejection {
   _ = @picture_size(member, id)
-  picture = @pictures.get(id) else panic("a job that's ready has a picture")
-  picture.bytes
+  @pieces.all().under(id).map(row => row.value().bytes)
 }
 
 // Returns the id of the job that makes this figure, which is `new_id` if there wasn't one.
@@ -122,7 +124,7 @@ pub fn State.withdraw(edit self, member: Member, id: JobId) fails Rejection {
     some(job) => @jobs.put(id, job)
     none => {
       @jobs.remove(id)
-      @pictures.remove(id)
+      _ = @pieces.remove_range(:under(id))
     }
   }
 }
@@ -152,7 +154,11 @@ pub fn State.renew(edit self, id: JobId, attempt: Int, lease_end: Moment) fails 
 pub fn State.deliver(edit self, id: JobId, bytes: [u8]) fails Rejection {
   size = PictureSize.of(bytes.size) else fail Rejection.size
   if not @jobs.update(id, job => job.deliver(size)) { fail Rejection.missing }
-  @pictures.insert(id, Picture { bytes: copy bytes })
+  for number in 0..bytes.size.ceil_div(piece_size) {
+    @pieces.insert((id, number), Piece {
+      bytes: copy bytes[number * piece_size..].first_items(piece_size),
+    })
+  }
 }
 
 pub fn State.give_up(edit self, id: JobId, attempt: Int, reason: Reason) fails Rejection {

@@ -52,8 +52,18 @@ test "a picture is removed with its last requester" {
   state.deliver("a", "png")
 
   state.confirm("ann", "a")
-  expect state.picture("bob", "a") == "png"
+  expect state.picture("bob", "a").join("") == "png"
 
   if each(true, false) { state.confirm("bob", "a") } else { state.withdraw("bob", "a") }
-  expect state.jobs.size() == 0 and state.pictures.size() == 0
+  expect state.jobs.size() == 0 and state.pieces.size() == 0
+}
+
+test "a picture of any size reads back whole" {
+  size = each(1, piece_size - 1, piece_size, piece_size + 1, 3 * piece_size)
+  picture = List.filled_by(size, i => u8(i % 251))
+  var state = State {}
+  for id in ["a", "ab"] { _ = state.ask("ann", 1, id) }
+  state.deliver("a", picture)
+  state.deliver("ab", "another")
+  expect state.picture("ann", "a").join("") == picture
 }

@@ -1,4 +1,5 @@
 // Handles one connection. A change gets its reply only once it's on disk.
+import cores
 import error
 import net
 import server/listener
@@ -42,7 +43,7 @@ fn sign_in(socket: net.Conn, line: [u8], roster: Roster) -> (Role, Text) {
 
 fn serve_member(edit connection: listener.Connection, name: Member) {
   loop {
-    command = protocol.parse_member_command(next_line(edit connection)) catch Rejection(reason) {
+    command = read_member_command(edit connection) catch Rejection(reason) {
       refuse(edit connection, reason)
 
       // A typo in an argument is forgiven, but this client may be speaking another protocol.
@@ -52,6 +53,13 @@ fn serve_member(edit connection: listener.Connection, name: Member) {
 
     reporting_failures(edit connection, client => member.respond(edit client, name, command))
   }
+}
+
+// Other clients are served meanwhile, since the largest request takes tens of milliseconds to
+// parse.
+fn read_member_command(edit connection: listener.Connection) -> protocol.MemberCommand {
+  line = next_line(edit connection)
+  cores.compute(() => protocol.parse_member_command(line)) else fail Rejection.busy
 }
 
 fn serve_renderer(edit connection: listener.Connection, lease: Duration) {
