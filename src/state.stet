@@ -42,21 +42,60 @@ pub type State {
 pub State is store.Tables
 
 pub State is saved_state.Stored {
+  // This runs after every change, and nothing is saved if a rule is broken.
   fn rules(before: State, after: State, edit tx: saved_state.Tx) {
-    figures_are_fixed = after.jobs.all_changes(before.jobs, (_, old_job, new_job) => {
-      if old_job is some(was) and new_job is some(now) { now.figure == was.figure } else { true }
+    jobs_are_fixed = after.jobs.all_changes(before.jobs, (_, old_job, new_job) => {
+      was = old_job else return true
+      now = new_job else return true
+      now.figure == was.figure and (was.stage is not :finished(_) or now.stage == was.stage)
     })
 
-    tx.guard_rule("a job's figure never changes", figures_are_fixed)
+    kept_jobs = tx.keeps_rule("a job's figure and result never change", jobs_are_fixed)
+    proved require kept_jobs
+
+    shared_jobs_stay = after.jobs.all_changes(before.jobs, (_, old_job, new_job) => {
+      new_job is not none or old_job?.requesters.size == 1
+    })
+
+    kept_shared_jobs = tx.keeps_rule("a job that's shared is never removed", shared_jobs_stay)
+    proved require kept_shared_jobs
+
+    pictures_stay = after.pieces.all_changes(before.pieces, ((id, _), old_piece, _) => {
+      old_piece is none or not after.jobs.has(id)
+    })
+
+    kept_pictures = tx.keeps_rule("a picture is kept as long as its job", pictures_stay)
+    proved require kept_pictures
   }
 }
 
 pub const database = saved_state.Database<State>.new()
 
+// ## Terms for claims
+
+// The priority that a member has asked for, or none if they aren't among the job's requesters.
+spec fn State.request_of(self, member: Member, id: JobId) -> Priority? {
+  job = try @jobs.row(id)
+  job.requesters.get(member)
+}
+
+spec fn State.has_same_requests(self, before: State) -> Bool {
+  every member: Member, id: JobId { @request_of(member, id) == before.request_of(member, id) }
+}
+
+spec fn State.has_same_requests_except(self, before: State, member: Member, id: JobId) -> Bool {
+  every other: Member, other_id: JobId {
+    (other == member and other_id == id)
+      or @request_of(other, other_id) == before.request_of(other, other_id)
+  }
+}
+
 // ## Members
 
 // Someone else's job looks the same as one that doesn't exist.
 pub fn State.job_of(self, member: Member, id: JobId) -> Job fails Rejection {
+  claim succeeds == (@request_of(member, id) is not none)
+
   job = @jobs.get(id) else fail Rejection.missing
   if not job.requesters.has(member) { fail Rejection.missing }
   job
@@ -86,6 +125,9 @@ pub fn State.picture_size(self, member: Member, id: JobId) -> PictureSize fails 
 
 // Returns the picture's pieces, in order.
 pub fn State.picture(self, member: Member, id: JobId) -> List<List<u8>> fails Rejection {
+  claim succeeds
+    == (@request_of(member, id) is not none and @jobs.row(id)?.stage is some(:finished(:ready(_))))
+
   _ = @picture_size(member, id)
   @pieces.all().under(id).map(row => row.value().bytes)
 }
@@ -98,6 +140,11 @@ pub fn State.request(
   figure: Figure,
   new_id: JobId,
 ) -> JobId fails Rejection {
+  // The member is left waiting for just the figure that they asked for.
+  claim if succeeds { @jobs.row(result) is some(job) and job.figure == figure }
+  claim if succeeds { @request_of(member, result) == priority }
+  claim if succeeds { @has_same_requests_except(old self, member, result) }
+
   (id, shared) = @job_for(figure) else {
     @check_quota(member)
     @jobs.insert(new_id, Job(figure, member, priority))
@@ -120,6 +167,16 @@ fn State.job_for(self, figure: Figure) -> (JobId, Job)? {
 }
 
 pub fn State.withdraw(edit self, member: Member, id: JobId) fails Rejection {
+  // A member can always withdraw, and that ends one request: their own.
+  claim succeeds == ((old self).request_of(member, id) is not none)
+  claim @request_of(member, id) is none
+  claim @has_same_requests_except(old self, member, id)
+
+  // A picture doesn't outlast its job.
+  claim if succeeds and @jobs.row(id) is none {
+    every number: Int { @pieces.row((id, number)) is none }
+  }
+
   match @job_of(member, id).without(member) {
     some(job) => @jobs.put(id, job)
     none => {
@@ -130,6 +187,12 @@ pub fn State.withdraw(edit self, member: Member, id: JobId) fails Rejection {
 }
 
 pub fn State.confirm(edit self, member: Member, id: JobId) fails Rejection {
+  spec is_finished = (old self).jobs.row(id)?.stage is some(:finished(_))
+
+  claim succeeds == ((old self).request_of(member, id) is not none and is_finished)
+  claim if succeeds { @request_of(member, id) is none }
+  claim @has_same_requests_except(old self, member, id)
+
   if @job_of(member, id).stage is not :finished(_) { fail Rejection.unfinished }
   @withdraw(member, id)
 }
@@ -138,6 +201,8 @@ pub fn State.confirm(edit self, member: Member, id: JobId) fails Rejection {
 
 // Hands out the job at the front of the queue, if there is one.
 pub fn State.start_next(edit self, lease_end: Moment) -> (JobId, Job)? {
+  claim @has_same_requests(old self)
+
   id = try @next_in_queue()
   var job = @jobs.get(id) else panic("a job in the queue exists")
   job.start(lease_end)
@@ -148,10 +213,14 @@ pub fn State.start_next(edit self, lease_end: Moment) -> (JobId, Job)? {
 pub fn State.next_in_queue(self) -> JobId? { @jobs.all_by(it => it.queue).limit(1).keys().first() }
 
 pub fn State.renew(edit self, id: JobId, attempt: Int, lease_end: Moment) fails Rejection {
+  claim @has_same_requests(old self)
+
   if not @jobs.update(id, job => job.renew(attempt, lease_end)) { fail Rejection.missing }
 }
 
 pub fn State.deliver(edit self, id: JobId, bytes: [u8]) fails Rejection {
+  claim @has_same_requests(old self)
+
   size = PictureSize.of(bytes.size) else fail Rejection.size
   if not @jobs.update(id, job => job.deliver(size)) { fail Rejection.missing }
   for number in 0..bytes.size.ceil_div(piece_size) {
@@ -162,11 +231,15 @@ pub fn State.deliver(edit self, id: JobId, bytes: [u8]) fails Rejection {
 }
 
 pub fn State.give_up(edit self, id: JobId, attempt: Int, reason: Reason) fails Rejection {
+  claim @has_same_requests(old self)
+
   if not @jobs.update(id, job => job.give_up(attempt, reason)) { fail Rejection.missing }
 }
 
 pub fn State.lease_ends(self) -> store.Times<JobId> { @jobs.times(it => it.lease_end) }
 
 pub fn State.requeue(edit self, id: JobId) {
+  claim @has_same_requests(old self)
+
   if not @jobs.update(id, job => job.requeue()) { panic("a job whose lease has ended exists") }
 }
