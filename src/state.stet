@@ -22,13 +22,18 @@ data JobIndexes {
 JobIndexes is store.Indexes<JobId, Job> {
   fn add_keys(edit self, id: JobId, job: Job) {
     if not job.has_failed() { @figure.add_unique(job.figure.digest()) }
-    for member, _ in job.requesters { @requester.add(member) }
+    add_requesters(edit @requester, job)
     match job.stage {
       :queued => @queue.add((-job.priority(), id))
       :rendering(lease_end) => @lease_end.add(lease_end)
-      :finished(_) => for member, _ in job.requesters { @inbox.add(member) }
+      :finished(_) => add_requesters(edit @inbox, job)
     }
   }
+}
+
+// The proof of the queue's order needs `add_keys` to have no loop of its own.
+fn add_requesters(edit index: store.Index<Member>, job: Job) {
+  for member, _ in job.requesters { index.add(member) }
 }
 
 // A picture is saved in pieces, because a row of many megabytes would hold up other clients.
@@ -77,6 +82,10 @@ pub const database = saved_state.Database<State>.new()
 spec fn State.request_of(self, member: Member, id: JobId) -> Priority? {
   job = try @jobs.row(id)
   job.requesters.get(member)
+}
+
+spec fn State.is_making(self, id: JobId, figure: Figure) -> Bool {
+  @jobs.row(id) is some(job) and job.figure == figure and job.stage is not :finished(:failed(_))
 }
 
 spec fn State.has_same_requests(self, before: State) -> Bool {
@@ -145,6 +154,11 @@ pub fn State.request(
   claim if succeeds { @request_of(member, result) == priority }
   claim if succeeds { @has_same_requests_except(old self, member, result) }
 
+  // No job is added for a figure that already has one, unless that failed.
+  claim every id: JobId {
+    if succeeds and (old self).is_making(id, figure) { (old self).is_making(result, figure) }
+  }
+
   (id, shared) = @job_for(figure) else {
     @check_quota(member)
     @jobs.insert(new_id, Job(figure, member, priority))
@@ -202,6 +216,13 @@ pub fn State.confirm(edit self, member: Member, id: JobId) fails Rejection {
 // Hands out the job at the front of the queue, if there is one.
 pub fn State.start_next(edit self, lease_end: Moment) -> (JobId, Job)? {
   claim @has_same_requests(old self)
+
+  // If any job is queued, one is handed out, and no queued job is more urgent.
+  claim every id: JobId {
+    if (old self).jobs.row(id) is some(other) and other.stage is :queued {
+      result is some((_, chosen)) and chosen.priority() >= other.priority()
+    }
+  }
 
   id = try @next_in_queue()
   var job = @jobs.get(id) else panic("a job in the queue exists")
