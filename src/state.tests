@@ -67,3 +67,185 @@ test "a picture of any size reads back whole" {
   state.deliver("ab", "another")
   expect state.picture("ann", "a").join("") == picture
 }
+
+// ## The rules on every change
+
+// Returns the rule that this edit breaks, starting from a picture that Ann and Bob share.
+fn broken_by(make_edit: fn(edit State) fails Rejection) -> Text? {
+  var before = State {}
+  for member in ["ann", "bob"] { _ = before.ask(member, 1, "a") }
+  before.deliver("a", "png")
+
+  var after = copy before, tx = saved_state.fake_tx("", Moment.epoch())
+  make_edit(edit after)
+  saved_state.run_rules(before, after, edit tx)
+  (tx.broken_rule?.text()).map(line => copy Str(line))
+}
+
+test "the rules refuse changes that no command makes" {
+  expect broken_by(state => state.confirm("ann", "a")) is none
+  expect broken_by(state => state.jobs.remove("a")) == "a job that's shared is never removed"
+  expect broken_by(state => state.pieces.remove(("a", 0))) == "a picture is kept as long as its job"
+  expect broken_by(state => state.jobs.put("a", Job(figure_named("a"), "ann", 1)))
+    == "a job's figure and result never change"
+}
+
+// ## A model
+// It's written from the spec, with plain lists, and shares no code with the State.
+
+type Person = ann | bob | cy
+
+// Spellings with the same `meaning` give every residue the same color.
+table Spelling | ranges: Str               | meaning: Int {
+  whole        | "1..4=#f00"               | 0
+  halves       | "3..4=#ff0000 1..2=#F00"  | 0
+  painted_over | "2=#00f 1..4=#f00"        | 0
+  spotted      | "1..4=#f00 2=#00f"        | 1
+  spelled_out  | "1=#f00 2=#00f 3..4=#f00" | 1
+  gapped       | "1=#f00 3..4=#f00"        | 2
+}
+
+// A step names a job by its place in the order of creation. It may not exist yet, or any longer.
+type Pick = Int where 0 <= it <= 3
+type Attempt = Int where 0 <= it <= 2
+
+type Step =
+  | request(Person, Priority, Spelling)
+  | cancel(Person, Pick)
+  | confirm(Person, Pick)
+  | start
+  | renew(Pick, Attempt)
+  | lapse(Pick)
+  | deliver(Pick)
+  | give_up(Pick, Attempt)
+
+type Status = queued | rendering | ready | failed
+data ModelJob { meaning: Int, status: Status = :queued, attempt: Int = 0 }
+data ModelRequest { person: Person, job: Int, priority: Int }
+data Model { jobs: List<ModelJob> = [], requests: List<ModelRequest> = [] }
+
+fn id_of(job: Int) -> JobId { "job{job.zero_pad(6)}" }
+
+fn Model.is_wanted(self, job: Int) -> Bool { @requests.any(it => it.job == job) }
+
+fn Model.is_open(self, job: Int) -> Bool {
+  @is_wanted(job) and @jobs[job].status is :queued | :rendering
+}
+
+fn Model.urgency(self, job: Int) -> Int {
+  @requests.filter(it => it.job == job).map(it => it.priority).max() else -1
+}
+
+fn Model.remove_request(edit self, person: Person, job: Int) -> Bool {
+  count = @requests.size
+  @requests.retain(it => it.person != person or it.job != job)
+  @requests.size < count
+}
+
+// Returns the id of the job that the step acted on, or none if it did nothing.
+fn Model.apply(edit self, step: Step) -> JobId? {
+  all_jobs = List.filled_by(@jobs.size, job => job)
+  match step {
+    :request(person, priority, spelling) => {
+      job = all_jobs.find_where(other => {
+        @is_wanted(other)
+          and @jobs[other].meaning == spelling.meaning
+          and @jobs[other].status is not :failed
+      }) else @jobs.size
+
+      if job == @jobs.size { @jobs.push(ModelJob { meaning: spelling.meaning }) }
+      _ = @remove_request(person, job)
+      @requests.push(ModelRequest { person, job, priority })
+      id_of(job)
+    }
+    :cancel(person, job) => if @remove_request(person, job) { id_of(job) } else { none }
+    :confirm(person, job) => {
+      if not @is_open(job) and @remove_request(person, job) { id_of(job) } else { none }
+    }
+    :start => {
+      queue = all_jobs.filter(job => @is_wanted(job) and @jobs[job].status is :queued)
+      job = try queue.sorted_by(job => -@urgency(job)).first()
+      @jobs[job].attempt += 1
+      @move(job, :rendering, true)
+    }
+    :renew(job, attempt) => @move(job, :rendering, @is_latest(job, attempt))
+    :lapse(job) => @move(job, :queued, @is_open(job) and @jobs[job].status is :rendering)
+    :deliver(job) => @move(job, :ready, @is_open(job))
+    :give_up(job, attempt) => @move(job, :failed, @is_latest(job, attempt))
+  }
+}
+
+fn Model.is_latest(self, job: Int, attempt: Int) -> Bool {
+  @is_open(job) and attempt > 0 and attempt == @jobs[job].attempt
+}
+
+fn Model.move(edit self, job: Int, status: Status, is_allowed: Bool) -> JobId? {
+  if not is_allowed { return none }
+  @jobs[job].status = status
+  id_of(job)
+}
+
+fn State.apply(edit self, step: Step, new_id: JobId) -> JobId? {
+  match step {
+    :request(person, priority, spelling) => {
+      wanted = figure.parse("1ubq front 8x6 {spelling.ranges}".words().list())
+      return @request(person.name, priority, wanted, new_id)
+    }
+    :start => return @start_next(Moment.epoch())?.0
+    :cancel(person, job) => {
+      @withdraw(person.name, id_of(job))
+      id_of(job)
+    }
+    :confirm(person, job) => {
+      @confirm(person.name, id_of(job))
+      id_of(job)
+    }
+    :renew(job, attempt) => {
+      @renew(id_of(job), attempt, Moment.epoch())
+      id_of(job)
+    }
+    :deliver(job) => {
+      @deliver(id_of(job), "picture {job}")
+      id_of(job)
+    }
+    :give_up(job, attempt) => {
+      @give_up(id_of(job), attempt, "oops")
+      id_of(job)
+    }
+    :lapse(job) => {
+      if @jobs.get(id_of(job))?.stage is not some(:rendering(_)) { return none }
+      @requeue(id_of(job))
+      id_of(job)
+    }
+  }
+}
+
+fn expect_same_view(state: State, model: Model, person: Person) {
+  own = model.requests.filter(it => it.person == person).sorted_by(it => it.job)
+  expect state.jobs_of(
+    person.name,
+    (id, job) => "{id} {job.requesters[person.name]} {job.priority()}",
+  ) == own.map(it => "{id_of(it.job)} {it.priority} {model.urgency(it.job)}")
+  expect state.inbox_of(person.name, (id, _) => id)
+    == own.filter(it => not model.is_open(it.job)).map(it => id_of(it.job))
+
+  for request in own {
+    if model.jobs[request.job].status is :ready {
+      expect state.picture(person.name, id_of(request.job)).join("") == "picture {request.job}"
+    }
+  }
+}
+
+test "the State agrees with the model" (steps: List<Step>) {
+  var state = State {}, model = Model {}
+  for step in steps {
+    actual = state.apply(step, id_of(model.jobs.size)) catch _ { none }
+    expect actual == model.apply(step)
+    for person in Person.all { expect_same_view(state, model, person) }
+
+    // Nothing is kept that nobody wants.
+    wanted = Set.of(model.requests.map(it => it.job))
+    expect state.jobs.size() == wanted.size
+    expect state.pieces.size() == wanted.count(job => model.jobs[job].status is :ready)
+  }
+}
