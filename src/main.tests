@@ -1,6 +1,8 @@
 // These tests run the real main on a simulated network, disk and clock.
 import tasks
-import server/scenarios { checkpoint, close, power_loss, send_sigterm, start, wait, write_bytes }
+import server/scenarios {
+  checkpoint, close, power_loss, send_sigterm, set_disk_fault, start, wait, write_bytes,
+}
 
 with scenarios
 
@@ -37,6 +39,10 @@ fn connect_everyone() {
 fn cut_power_and_restart() {
   power_loss()
   start([])
+  reconnect_everyone()
+}
+
+fn reconnect_everyone() {
   for name in members + renderers { close(name) }
   connect_everyone()
 }
@@ -384,5 +390,102 @@ test "a shutdown isn't held up by clients that are idle or waiting" {
     send_sigterm()
     expect since.exit_codes() == [0]
     expect checkpoint().at - since.at < 1_000
+  })
+}
+
+// ## Races and faults
+
+// Returns the id of a job that Ann and Bob share, and that gpu1 is rendering.
+fn start_shared_job() -> Text {
+  id = request("ann", "5 m front 8x6")
+  _ = request("bob", "5 m front 8x6")
+  expect send("gpu1", "TAKE").starts_with("OK {id} ")
+  id
+}
+
+test "a latecomer who races the last confirmation gets the picture or a new job" {
+  with_server(() => {
+    first = start_shared_job()
+    expect deliver("gpu1", first, "png") == "OK"
+    (replies, id) = simulate(
+      only: [],
+      () => tasks.all(
+        () => tasks.map(["ann", "bob"], name => send(name, "CONFIRM {first}")),
+        () => request("cy", "5 m front 8x6"),
+      ),
+    )
+    expect replies == ["OK", "OK"]
+    if id == first {
+      expect has_picture("cy", id, "png")
+    } else {
+      expect send("gpu1", "TAKE") == "OK {id} 1 60 m front 8x6"
+    }
+  })
+}
+
+test "a renderer that starts to wait just as a job arrives doesn't miss it" {
+  with_server(() => {
+    (replies, id) = simulate(
+      only: [],
+      () => tasks.all(
+        () => tasks.map(renderers, name => send(name, "TAKE 600")),
+        () => request("ann", "5 m front 8x6"),
+      ),
+    )
+    expect replies.sorted() == ["", "OK {id} 1 60 m front 8x6"]
+  })
+}
+
+// This runs many times, each with a different crash, power loss or disk fault inside `simulate`.
+test "whatever fails, an acknowledged request is kept, and a retry doesn't double it" {
+  with_server(() => {
+    reply = simulate(() => send("ann", "REQUEST 5 m front 8x6"))
+    reconnect_everyone()
+
+    id = request("ann", "5 m front 8x6")
+    if reply.starts_with("OK") { expect reply == "OK {id}" }
+    expect send("ann", "LIST") == "OK 1\n{id} queued 5 5 m front 8x6"
+  })
+}
+
+test "whatever fails, a picture is saved whole or not at all, and an acknowledged one is kept" {
+  with_server(() => {
+    id = start_shared_job()
+    picture = List.filled_by(70_000, i => u8(i % 251))  // This takes two pieces.
+    reply = simulate(() => deliver("gpu1", id, picture))
+    reconnect_everyone()
+
+    retry = deliver("gpu1", id, picture)
+    expect retry == "ERR finished" or (retry == "OK" and reply != "OK")
+    if reply == "ERR busy" { expect retry == "OK" }
+
+    cut_power_and_restart()
+    for name in ["ann", "bob"] { expect has_picture(name, id, picture) }
+  })
+}
+
+test "whatever fails, one member's confirmation leaves the other's picture" {
+  with_server(() => {
+    id = start_shared_job()
+    expect deliver("gpu1", id, "png") == "OK"
+    reply = simulate(() => send("ann", "CONFIRM {id}"))
+    reconnect_everyone()
+
+    if reply == "OK" { expect send("ann", "INBOX") == "OK 0" }
+    expect has_picture("bob", id, "png")
+  })
+}
+
+test "on a full disk a picture is refused, and can be delivered once there's room" {
+  with_server(() => {
+    id = start_shared_job()
+    set_disk_fault(:full)
+    expect deliver("gpu1", id, "png") == "ERR busy"
+    expect send("ann", "FETCH {id}") == "ERR unfinished"
+
+    set_disk_fault(:ok)
+    wait(5s)  // The store sets its reserve of disk space aside again before it takes more data.
+    expect deliver("gpu1", id, "png") == "OK"
+    expect has_picture("ann", id, "png")
   })
 }
