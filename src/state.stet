@@ -84,7 +84,8 @@ spec fn State.request_of(self, member: Member, id: JobId) -> Priority? {
   job.requesters.get(member)
 }
 
-spec fn State.is_making(self, id: JobId, figure: Figure) -> Bool {
+// Whether this job will make that figure, or has made it.
+spec fn State.offers(self, id: JobId, figure: Figure) -> Bool {
   @jobs.row(id) is some(job) and job.figure == figure and job.stage is not :finished(:failed(_))
 }
 
@@ -154,9 +155,14 @@ pub fn State.request(
   claim if succeeds { @request_of(member, result) == priority }
   claim if succeeds { @has_same_requests_except(old self, member, result) }
 
+  // Only a member who's at their quota is refused.
+  claim if fails {
+    (old self).jobs.count_by(it => it.requester, member) >= max_requests_per_member
+  }
+
   // No job is added for a figure that already has one, unless that failed.
   claim every id: JobId {
-    if succeeds and (old self).is_making(id, figure) { (old self).is_making(result, figure) }
+    if succeeds and (old self).offers(id, figure) { (old self).offers(result, figure) }
   }
 
   (id, shared) = @job_for(figure) else {
@@ -216,6 +222,15 @@ pub fn State.confirm(edit self, member: Member, id: JobId) fails Rejection {
 // Hands out the job at the front of the queue, if there is one.
 pub fn State.start_next(edit self, lease_end: Moment) -> (JobId, Job)? {
   claim @has_same_requests(old self)
+
+  // The renderer is given the figure of a job that was queued, and no longer is.
+  claim if result is some((id, chosen)) {
+    (old self).jobs.row(id) is some(was)
+      and was.stage is :queued
+      and chosen.figure == was.figure
+      and chosen.priority() == was.priority()
+      and @jobs.row(id)?.stage is some(:rendering(_))
+  }
 
   // If any job is queued, one is handed out, and no queued job is more urgent.
   claim every id: JobId {
