@@ -13,3 +13,16 @@
 4. Nobody else's cancellation or confirmation takes away my request or my picture.
 5. A result stays in my inbox until I confirm it or withdraw, even through a crash, and it's removed once all of us have.
 6. My job isn't stuck because a renderer died.
+
+## Other rules
+- A request joins a job at any stage, so one for a picture that's still kept goes straight to the inbox. It never joins a failed job, so asking again is the way to retry.
+- A member has one request for a job, however often they ask, and one cancellation or confirmation ends it.
+- Among equally urgent jobs the oldest goes first, and one that's requeued keeps its age. Priorities are strict, so urgent jobs can hold back the others for any length of time.
+- A job that's being rendered isn't interrupted for a more urgent one.
+- A job is dropped when its last requester leaves, even during its render. A later request starts a new job.
+- The first picture to be delivered counts, even if its renderer's lease has ended. Only the latest attempt can renew or fail a job, which it can do late if nobody has taken the job since.
+- A job whose renderers keep dying is retried until its requesters cancel it.
+- A lease outlasts its connection and a restart, and goes on running while the server is down.
+- Renderers are trusted. Any of them can act on a job whose id it knows, and a picture's bytes aren't checked.
+- Someone else's job gets `ERR missing`, like one that doesn't exist.
+- A connection is closed after a minute of silence before sign-in or inside a command, and after an hour between commands.
