@@ -37,8 +37,6 @@ pub fn Coloring.new(requested: [Span]) -> Coloring {
 
   var spans = List<Span>(), first = -max_residue
   while first <= max_residue {
-    invariant -max_residue <= first
-    invariant every i in 1..spans.size { follows(spans[i - 1], spans[i]) }
     invariant if spans.last() is some(span) { span.last < first }
     invariant every residue: Int {
       color_at(spans, residue) == if residue < first { color_at(requested, residue) } else { none }
@@ -61,7 +59,6 @@ fn run_from(requested: [Span], first: Residue) -> Run {
 
   var last: Residue = max_residue
   for at, span in reverse requested {
-    invariant first <= last
     invariant every residue in first..=last {
       color_at(requested, residue) == color_at(requested[..at], residue)
     }
