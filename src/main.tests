@@ -489,3 +489,36 @@ test "on a full disk a picture is refused, and can be delivered once there's roo
     expect has_picture("ann", id, "png")
   })
 }
+
+// No write at all succeeds on the simulated full disk, even in the space that the store has kept in
+// reserve. So this uses the moment afterward, when the store still counts as full. test/run.py
+// fills the real server's memory.
+test "while the store is full, a renderer can renew, and members can cancel and confirm" {
+  with_server(() => {
+    done = start_shared_job()
+    expect deliver("gpu1", done, "png") == "OK"
+    slow = request("ann", "5 slow front 8x6")
+    _ = request("bob", "7 slow front 8x6")
+    expect send("gpu1", "TAKE").starts_with("OK {slow} ")
+    wait(40s)
+
+    commands: List<(Text, Text, Text)> = [
+      ("gpu1", "RENEW {slow} 1", "OK 60"),
+      ("bob", "CANCEL {slow}", "OK"),
+      ("ann", "CONFIRM {done}", "OK"),
+      ("bob", "CONFIRM {done}", "OK"),
+    ]
+    for (client, command, reply) in commands {
+      set_disk_fault(:full)
+      expect deliver("gpu1", slow, "png") == "ERR busy"
+      set_disk_fault(:ok)
+      expect send(client, command) == reply
+    }
+
+    // They were all saved. By now the job's first lease has ended.
+    cut_power_and_restart()
+    wait(30s)
+    expect send("ann", "LIST") == "OK 1\n{slow} rendering 5 5 slow front 8x6"
+    expect send("bob", "LIST") == "OK 0"
+  })
+}
