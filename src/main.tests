@@ -1,7 +1,7 @@
 // These tests run the real main on a simulated network, disk and clock.
 import tasks
 import server/scenarios {
-  checkpoint, close, power_loss, send_sigterm, set_disk_fault, start, wait, write_bytes,
+  checkpoint, close, move_clock, power_loss, send_sigterm, set_disk_fault, start, wait, write_bytes,
 }
 
 with scenarios
@@ -165,6 +165,25 @@ test "renderers get the most urgent job first, and then the oldest" {
   })
 }
 
+test "the oldest job goes first across restarts, even if the clock is set back" {
+  with_server(() => {
+    var ids = List<Text>()
+    for structure in ["e", "d", "c", "b", "a"] {
+      ids.push(request("ann", "5 {structure} front 8x6"))
+      power_loss()
+      if structure is "d" | "b" { move_clock(-1h) }
+      start([])
+      reconnect_everyone()
+    }
+
+    // A job keeps its age when it's requeued, and when somebody joins it.
+    expect send("gpu1", "TAKE") == "OK {ids[0]} 1 60 e front 8x6"
+    wait(61s)
+    expect request("bob", "5 d front 8x6") == ids[1]
+    for id in ids { expect send("gpu1", "TAKE").starts_with("OK {id} ") }
+  })
+}
+
 test "of two renderers that ask at once, only one gets the job" {
   with_server(() => {
     id = request("ann", "5 m front 8x6")
@@ -190,6 +209,30 @@ test "a job goes back in the queue when its renderer falls silent, even across a
     wait(20s)
     expect send("gpu2", "TAKE") == "OK {id} 2 60 m front 8x6"
     expect send("gpu1", "RENEW {id} 1") == "ERR stale"
+  })
+}
+
+test "a lease goes on running while the server is down" {
+  with_server(() => {
+    id = start_shared_job()
+    power_loss()
+    wait(61s)
+    start([])
+    reconnect_everyone()
+    expect send("gpu2", "TAKE 3") == "OK {id} 2 60 m front 8x6"
+  })
+}
+
+test "a lease ends on time, whoever joins or leaves the job" {
+  with_server(() => {
+    id = start_shared_job()
+    wait(30s)
+    expect request("cy", "9 m front 8x6") == id
+    expect send("ann", "CANCEL {id}") == "OK"
+    wait(28s)
+    expect send("gpu2", "TAKE") == "NONE"
+    wait(3s)
+    expect send("gpu2", "TAKE") == "OK {id} 2 60 m front 8x6"
   })
 }
 
@@ -390,6 +433,66 @@ test "a shutdown isn't held up by clients that are idle or waiting" {
     send_sigterm()
     expect since.exit_codes() == [0]
     expect checkpoint().at - since.at < 1_000
+  })
+}
+
+// ## Timeouts
+
+// Expects the server to close a silent connection after this long, and to send nothing.
+fn expect_closed_after(connection: Str, silence: Duration) {
+  wait(silence - 2s)
+  expect not write_bytes(connection, "", 100ms).is_closed()
+
+  reply = write_bytes(connection, "", 4s)
+  expect reply.is_closed() and reply.bytes().is_empty()
+}
+
+test "a client has a minute to sign in" {
+  with_server(() => {
+    _ = write_bytes("stranger", each("", "MEMBER secret"), 100ms)
+    expect_closed_after("stranger", 1m)
+  })
+}
+
+test "a client may be silent for a minute inside a line or a picture" {
+  with_server(() => {
+    id = start_shared_job()
+    beginnings: List<(Text, Text)> = [
+      ("ann", "CANCEL {id}"),
+      ("gpu1", "FAIL {id} 1 oops"),
+      ("gpu1", "DELIVER {id} 4\npng"),
+    ]
+    (client, beginning) = each(beginnings)
+    _ = write_bytes(client, beginning, 100ms)
+    expect_closed_after(client, 1m)
+
+    // The unfinished command did nothing.
+    reconnect_everyone()
+    expect send("ann", "LIST") == "OK 1\n{id} queued 5 5 m front 8x6"
+  })
+}
+
+test "a client may be silent for an hour between commands" {
+  with_server(() => {
+    (client, command, reply) = each(("ann", "LIST", "OK 0"), ("gpu1", "TAKE", "NONE"))
+    wait(59m)
+    expect send(client, command) == reply
+    expect_closed_after(client, 1h)
+  })
+}
+
+test "the longest wait gets its reply, and doesn't count as silence" {
+  with_server(() => {
+    (client, command, reply) = each(("ann", "INBOX", "OK 0"), ("gpu1", "TAKE", "NONE"))
+    wait(30m)
+    expect send(client, "{command} 3600") == ""  // This listens for 5 seconds.
+    wait(3_593s)
+    expect receive(client) == ""
+    wait(1s)
+    expect receive(client) == reply
+
+    wait(59m)
+    expect send(client, command) == reply
   })
 }
 
