@@ -352,6 +352,30 @@ test "a failure reaches each inbox, and asking again starts a new job" {
   })
 }
 
+test "at every stage, someone else's job looks like one that doesn't exist" {
+  with_server(() => {
+    id = request("ann", "5 m front 8x6")
+    stage = each("queued", "rendering", "ready", "failed")
+    if stage != "queued" { _ = send("gpu1", "TAKE") }
+
+    // Bob once shared the job, and Cy never did.
+    expect request("bob", "9 m front 8x6") == id
+    if stage == "ready" { expect deliver("gpu1", id, "png") == "OK" }
+    if stage == "failed" { expect send("gpu1", "FAIL {id} 1 oops") == "OK" }
+    expect send("bob", "CANCEL {id}") == "OK"
+
+    for outsider in ["bob", "cy"] {
+      for command in ["LIST", "INBOX"] { expect send(outsider, command) == "OK 0" }
+      for command in ["SHOW", "FETCH", "CONFIRM", "CANCEL"] {
+        expect send(outsider, "{command} {id}") == "ERR missing"
+        expect send(outsider, "{command} {"0".repeat(32)}") == "ERR missing"
+      }
+    }
+
+    expect send("ann", "LIST") == "OK 1\n{id} {stage} 5 5 m front 8x6"
+  })
+}
+
 test "a renderer that lost its job can't fail it" {
   with_server(() => {
     id = request("ann", "5 m front 8x6")

@@ -105,6 +105,8 @@ spec fn State.has_same_requests_except(self, before: State, member: Member, id: 
 // Someone else's job looks the same as one that doesn't exist.
 pub fn State.job_of(self, member: Member, id: JobId) -> Job fails Rejection {
   claim succeeds == (@request_of(member, id) is not none)
+  claim if fails { fails Rejection.missing }
+  claim if succeeds { identical(@jobs.row(id), some(result)) }
 
   job = @jobs.get(id) else fail Rejection.missing
   if not job.requesters.has(member) { fail Rejection.missing }
@@ -126,6 +128,8 @@ pub fn State.has_results_for(self, member: Member) -> Bool {
 }
 
 pub fn State.picture_size(self, member: Member, id: JobId) -> PictureSize fails Rejection {
+  claim if @request_of(member, id) is none { fails Rejection.missing }
+
   match @job_of(member, id).stage {
     :queued | :rendering(_) => fail Rejection.unfinished
     :finished(:ready(size)) => size
@@ -137,6 +141,7 @@ pub fn State.picture_size(self, member: Member, id: JobId) -> PictureSize fails 
 pub fn State.picture(self, member: Member, id: JobId) -> List<List<u8>> fails Rejection {
   claim succeeds
     == (@request_of(member, id) is not none and @jobs.row(id)?.stage is some(:finished(:ready(_))))
+  claim if @request_of(member, id) is none { fails Rejection.missing }
 
   _ = @picture_size(member, id)
   @pieces.all().under(id).map(row => row.value().bytes)
@@ -192,6 +197,8 @@ pub fn State.withdraw(edit self, member: Member, id: JobId) fails Rejection {
   claim @request_of(member, id) is none
   claim @has_same_requests_except(old self, member, id)
 
+  claim if fails { fails Rejection.missing }
+
   // A picture doesn't outlast its job.
   claim if succeeds and @jobs.row(id) is none {
     every number: Int { @pieces.row((id, number)) is none }
@@ -210,6 +217,7 @@ pub fn State.confirm(edit self, member: Member, id: JobId) fails Rejection {
   spec is_finished = (old self).jobs.row(id)?.stage is some(:finished(_))
 
   claim succeeds == ((old self).request_of(member, id) is not none and is_finished)
+  claim if (old self).request_of(member, id) is none { fails Rejection.missing }
   claim if succeeds { @request_of(member, id) is none }
   claim @has_same_requests_except(old self, member, id)
 
