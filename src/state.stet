@@ -100,6 +100,34 @@ spec fn State.has_same_requests_except(self, before: State, member: Member, id: 
   }
 }
 
+// Whether each job that's still here has the same attempt and stage, which includes its lease.
+spec fn State.has_same_progress(self, before: State) -> Bool {
+  every id: JobId {
+    if before.jobs.row(id) is some(was) and @jobs.row(id) is some(now) {
+      now.stage == was.stage and now.attempt == was.attempt
+    }
+  }
+}
+
+// Whether every other job, and every other job's picture, is just as it was.
+spec fn State.has_same_jobs_except(self, before: State, id: JobId) -> Bool {
+  every other: JobId, number: Int {
+    if other != id {
+      identical(@jobs.row(other), before.jobs.row(other))
+        and @pieces.row((other, number)) == before.pieces.row((other, number))
+    }
+  }
+}
+
+spec fn State.is_unfinished(self, id: JobId) -> Bool {
+  @jobs.row(id)?.stage is some(:queued | :rendering(_))
+}
+
+// Whether the job has been handed out, and this was the last time.
+spec fn State.is_latest_attempt(self, id: JobId, attempt: Int) -> Bool {
+  attempt > 0 and @jobs.row(id) is some(job) and job.attempt == attempt
+}
+
 // ## Members
 
 // Someone else's job looks the same as one that doesn't exist.
@@ -160,6 +188,13 @@ pub fn State.request(
   claim if succeeds { @request_of(member, result) == priority }
   claim if succeeds { @has_same_requests_except(old self, member, result) }
 
+  // Joining a job doesn't disturb its render, and a new job starts in the queue.
+  claim @has_same_progress(old self)
+  claim if succeeds { @has_same_jobs_except(old self, result) }
+  claim if succeeds and (old self).jobs.row(result) is none {
+    @jobs.row(result) is some(job) and job.stage is :queued and job.attempt == 0
+  }
+
   // Only a member who's at their quota is refused.
   claim if fails {
     (old self).jobs.count_by(it => it.requester, member) >= max_requests_per_member
@@ -196,8 +231,11 @@ pub fn State.withdraw(edit self, member: Member, id: JobId) fails Rejection {
   claim succeeds == ((old self).request_of(member, id) is not none)
   claim @request_of(member, id) is none
   claim @has_same_requests_except(old self, member, id)
-
   claim if fails { fails Rejection.missing }
+
+  // The render goes on for the others.
+  claim @has_same_progress(old self)
+  claim @has_same_jobs_except(old self, id)
 
   // A picture doesn't outlast its job.
   claim if succeeds and @jobs.row(id) is none {
@@ -220,6 +258,8 @@ pub fn State.confirm(edit self, member: Member, id: JobId) fails Rejection {
   claim if (old self).request_of(member, id) is none { fails Rejection.missing }
   claim if succeeds { @request_of(member, id) is none }
   claim @has_same_requests_except(old self, member, id)
+  claim @has_same_progress(old self)
+  claim @has_same_jobs_except(old self, id)
 
   if @job_of(member, id).stage is not :finished(_) { fail Rejection.unfinished }
   @withdraw(member, id)
@@ -230,20 +270,34 @@ pub fn State.confirm(edit self, member: Member, id: JobId) fails Rejection {
 // Hands out the job at the front of the queue, if there is one.
 pub fn State.start_next(edit self, lease_end: Moment) -> (JobId, Job)? {
   claim @has_same_requests(old self)
+  claim if result is some((id, _)) {
+    @has_same_jobs_except(old self, id)
+  } else {
+    identical(self, old self)
+  }
 
-  // The renderer is given the figure of a job that was queued, and no longer is.
+  // The renderer is given the figure of a job that was queued, with a new attempt and a lease.
   claim if result is some((id, chosen)) {
     (old self).jobs.row(id) is some(was)
       and was.stage is :queued
       and chosen.figure == was.figure
       and chosen.priority() == was.priority()
-      and @jobs.row(id)?.stage is some(:rendering(_))
+      and chosen.attempt == was.attempt + 1
+      and chosen.stage == :rendering(lease_end)
+      and identical(@jobs.row(id), some(chosen))
   }
 
   // If any job is queued, one is handed out, and no queued job is more urgent.
   claim every id: JobId {
     if (old self).jobs.row(id) is some(other) and other.stage is :queued {
       result is some((_, chosen)) and chosen.priority() >= other.priority()
+    }
+  }
+
+  // Among equally urgent jobs, it's the one with the earliest id.
+  claim every other_id: JobId {
+    if result is some((id, chosen)) and (old self).jobs.row(other_id) is some(other) {
+      if other.stage is :queued and other.priority() == chosen.priority() { id <= other_id }
     }
   }
 
@@ -258,12 +312,19 @@ pub fn State.next_in_queue(self) -> JobId? { @jobs.all_by(it => it.queue).limit(
 
 pub fn State.renew(edit self, id: JobId, attempt: Int, lease_end: Moment) fails Rejection {
   claim @has_same_requests(old self)
+  claim @has_same_jobs_except(old self, id)
+  claim succeeds == ((old self).is_unfinished(id) and (old self).is_latest_attempt(id, attempt))
+  claim if succeeds {
+    @jobs.row(id)?.stage == :rendering(lease_end) and @is_latest_attempt(id, attempt)
+  }
 
   if not @jobs.update(id, job => job.renew(attempt, lease_end)) { fail Rejection.missing }
 }
 
 pub fn State.deliver(edit self, id: JobId, bytes: [u8]) fails Rejection {
   claim @has_same_requests(old self)
+  claim @has_same_jobs_except(old self, id)
+  claim succeeds == ((old self).is_unfinished(id) and 1 <= bytes.size <= 32 << 20)
 
   size = PictureSize.of(bytes.size) else fail Rejection.size
   if not @jobs.update(id, job => job.deliver(size)) { fail Rejection.missing }
@@ -276,6 +337,9 @@ pub fn State.deliver(edit self, id: JobId, bytes: [u8]) fails Rejection {
 
 pub fn State.give_up(edit self, id: JobId, attempt: Int, reason: Reason) fails Rejection {
   claim @has_same_requests(old self)
+  claim @has_same_jobs_except(old self, id)
+  claim succeeds == ((old self).is_unfinished(id) and (old self).is_latest_attempt(id, attempt))
+  claim if succeeds { @jobs.row(id)?.stage == :finished(:failed(reason)) }
 
   if not @jobs.update(id, job => job.give_up(attempt, reason)) { fail Rejection.missing }
 }
@@ -284,6 +348,9 @@ pub fn State.lease_ends(self) -> store.Times<JobId> { @jobs.times(it => it.lease
 
 pub fn State.requeue(edit self, id: JobId) {
   claim @has_same_requests(old self)
+  claim @has_same_jobs_except(old self, id)
+  claim @jobs.row(id)?.stage is some(:queued)
+  claim @jobs.row(id)?.attempt == (old self).jobs.row(id)?.attempt
 
   if not @jobs.update(id, job => job.requeue()) { panic("a job whose lease has ended exists") }
 }
