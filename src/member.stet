@@ -4,7 +4,7 @@ import server/rules
 import server/store
 import ./job { Job, Member, Stage }
 import ./protocol { MemberCommand }
-import ./state { database, JobId }
+import ./state { database, JobId, State }
 import ./waiting
 
 pub fn respond(edit connection: listener.Connection, member: Member, command: MemberCommand) {
@@ -32,10 +32,10 @@ pub fn respond(edit connection: listener.Connection, member: Member, command: Me
 
       "OK"
     }
-    :list => listing(database.state().jobs_of(member, (id, job) => request_line(member, id, job)))
+    :list => list_reply(database.state(), member)
     :inbox(wait) => {
       wait_for_result(edit connection, member, wait)
-      listing(database.state().inbox_of(member, inbox_line))
+      inbox_reply(database.state(), member)
     }
     :show(id) => "OK {database.state().job_of(member, id).figure.text()}"
     :fetch(id) => return send_picture(edit connection, member, id)
@@ -61,6 +61,14 @@ fn send_picture(edit connection: listener.Connection, member: Member, id: JobId)
   pieces = store.read_state(database.state(), state => state.picture(member, id))
   connection.send("OK {size}\n")
   for piece in pieces { connection.send(piece) }
+}
+
+fn list_reply(state: State, member: Member) -> Text {
+  listing(state.jobs_of(member).map(id => request_line(member, id, state.job_of(member, id))))
+}
+
+fn inbox_reply(state: State, member: Member) -> Text {
+  listing(state.inbox_of(member).map(id => inbox_line(id, state.job_of(member, id))))
 }
 
 fn listing(lines: [Text]) -> Text {

@@ -21,6 +21,20 @@ data JobIndexes {
 
 JobIndexes is store.Indexes<JobId, Job> {
   fn add_keys(edit self, id: JobId, job: Job) {
+    claim every member: Member {
+      @requester.has(member) == ((old @requester).has(member) or job.requesters.has(member))
+    }
+
+    claim every member: Member {
+      @inbox.has(member)
+        == ((old @inbox).has(member) or (job.requesters.has(member) and job.stage is :finished(_)))
+    }
+
+    claim every time: Moment {
+      @lease_end.index.has(time)
+        == ((old @lease_end).index.has(time) or job.stage == :rendering(time))
+    }
+
     if not job.has_failed() { @figure.add_unique(job.figure.digest()) }
     add_requesters(edit @requester, job)
     match job.stage {
@@ -33,6 +47,10 @@ JobIndexes is store.Indexes<JobId, Job> {
 
 // The proof of the queue's order needs `add_keys` to have no loop of its own.
 fn add_requesters(edit index: store.Index<Member>, job: Job) {
+  claim every member: Member {
+    index.has(member) == ((old index).has(member) or job.requesters.has(member))
+  }
+
   for member, _ in job.requesters { index.add(member) }
 }
 
@@ -128,6 +146,11 @@ spec fn State.is_latest_attempt(self, id: JobId, attempt: Int) -> Bool {
   attempt > 0 and @jobs.row(id) is some(job) and job.attempt == attempt
 }
 
+// Whether the member has a request for the job, and it has a picture or has failed.
+spec fn State.is_result_for(self, member: Member, id: JobId) -> Bool {
+  @request_of(member, id) is not none and @jobs.row(id)?.stage is some(:finished(_))
+}
+
 // ## Members
 
 // Someone else's job looks the same as one that doesn't exist.
@@ -141,17 +164,25 @@ pub fn State.job_of(self, member: Member, id: JobId) -> Job fails Rejection {
   job
 }
 
-// Describes each of a member's jobs, oldest first.
-pub fn State.jobs_of(self, member: Member, describe: fn(JobId, Job) -> Text) -> List<Text> {
-  @jobs.all_with_key(it => it.requester, member).map(row => describe(row.key(), row.value()))
+// Returns the ids of a member's jobs, oldest first.
+pub fn State.jobs_of(self, member: Member) -> List<JobId> {
+  claim every id: JobId { result.has(id) == (@request_of(member, id) is not none) }
+  claim every i in 1..result.size { result[i - 1] < result[i] }
+
+  @jobs.all_with_key(it => it.requester, member).keys()
 }
 
-// Describes each of a member's finished jobs, oldest first.
-pub fn State.inbox_of(self, member: Member, describe: fn(JobId, Job) -> Text) -> List<Text> {
-  @jobs.all_with_key(it => it.inbox, member).map(row => describe(row.key(), row.value()))
+// Returns the ids of a member's finished jobs, oldest first.
+pub fn State.inbox_of(self, member: Member) -> List<JobId> {
+  claim every id: JobId { result.has(id) == @is_result_for(member, id) }
+  claim every i in 1..result.size { result[i - 1] < result[i] }
+
+  @jobs.all_with_key(it => it.inbox, member).keys()
 }
 
 pub fn State.has_results_for(self, member: Member) -> Bool {
+  claim result == any id: JobId { @is_result_for(member, id) }
+
   @jobs.count_by(it => it.inbox, member) > 0
 }
 
@@ -345,6 +376,14 @@ pub fn State.give_up(edit self, id: JobId, attempt: Int, reason: Reason) fails R
 }
 
 pub fn State.lease_ends(self) -> store.Times<JobId> { @jobs.times(it => it.lease_end) }
+
+// The server doesn't call this. It's here to prove that a job is in the index of `lease_ends`
+// exactly while it's being rendered, and is due when its lease ends.
+pub fn State.is_due_at(self, id: JobId, time: Moment) -> Bool {
+  claim result == (@jobs.row(id)?.stage == :rendering(time))
+
+  @jobs.all_with_key(it => it.lease_end.index, time).keys().has(id)
+}
 
 pub fn State.requeue(edit self, id: JobId) {
   claim @has_same_requests(old self)

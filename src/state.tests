@@ -222,11 +222,12 @@ fn State.apply(edit self, step: Step, new_id: JobId) -> JobId? {
 
 fn expect_same_view(state: State, model: Model, person: Person) {
   own = model.requests.filter(it => it.person == person).sorted_by(it => it.job)
-  expect state.jobs_of(
-    person.name,
-    (id, job) => "{id} {job.requesters[person.name]} {job.priority()}",
-  ) == own.map(it => "{id_of(it.job)} {it.priority} {model.urgency(it.job)}")
-  expect state.inbox_of(person.name, (id, _) => id)
+  expect state.jobs_of(person.name).map(id => {
+    job = state.job_of(person.name, id)
+    "{id} {job.requesters[person.name]} {job.priority()}"
+  }) == own.map(it => "{id_of(it.job)} {it.priority} {model.urgency(it.job)}")
+
+  expect state.inbox_of(person.name)
     == own.filter(it => not model.is_open(it.job)).map(it => id_of(it.job))
 
   for request in own {
@@ -243,8 +244,12 @@ test "the State agrees with the model" (steps: List<Step>) {
     expect actual == model.apply(step)
     for person in Person.all { expect_same_view(state, model, person) }
 
-    // Nothing is kept that nobody wants.
     wanted = Set.of(model.requests.map(it => it.job))
+    for job in wanted {
+      expect state.is_due_at(id_of(job), Moment.epoch()) == (model.jobs[job].status is :rendering)
+    }
+
+    // Nothing is kept that nobody wants.
     expect state.jobs.size() == wanted.size
     expect state.pieces.size() == wanted.count(job => model.jobs[job].status is :ready)
   }
