@@ -89,7 +89,29 @@ pub State is saved_state.Stored {
 
     kept_pictures = tx.keeps_rule("a picture is kept as long as its job", pictures_stay)
     proved require kept_pictures
+
+    pictures_come_whole = after.pieces.all_changes(before.pieces, ((id, _), _, new_piece) => {
+      new_piece is none or (after.is_ready(id) and not before.is_ready(id))
+    })
+
+    kept_whole =
+      tx.keeps_rule("a piece is only added as its picture is delivered", pictures_come_whole)
+    proved require kept_whole
+
+    // These two are only proved, and never run.
+    if not tx.skips_proof {
+      proved require if before.has_whole_pictures() { after.has_whole_pictures() }
+      proved require every id: JobId, bytes: List<u8> {
+        if before.has_picture(id, bytes) and after.jobs.row(id) is not none {
+          after.has_picture(id, bytes)
+        }
+      }
+    }
   }
+}
+
+fn State.is_ready(self, id: JobId) -> Bool {
+  @jobs.read(id, job => job.stage is :finished(:ready(_))) else false
 }
 
 pub const database = saved_state.Database<State>.new()
@@ -151,6 +173,35 @@ spec fn State.is_result_for(self, member: Member, id: JobId) -> Bool {
   @request_of(member, id) is not none and @jobs.row(id)?.stage is some(:finished(_))
 }
 
+// The size that a job's picture is said to have, or 0 if it has no picture.
+pub spec fn State.announced_size(self, id: JobId) -> Int {
+  if @jobs.row(id)?.stage is some(:finished(:ready(size))) { size } else { 0 }
+}
+
+// Whether the job is ready, and these bytes are its picture.
+pub spec fn State.has_picture(self, id: JobId, bytes: [u8]) -> Bool {
+  0 < bytes.size == @announced_size(id) and every number: Int {
+    if 0 <= number * piece_size < bytes.size {
+      @pieces.row((id, number)) is some(piece)
+        and piece.bytes == bytes[number * piece_size..min((number + 1) * piece_size, bytes.size)]
+    }
+  }
+}
+
+// Whether each job's pieces are just enough for its announced size, with none missing or left over.
+pub spec fn State.has_whole_pictures(self) -> Bool {
+  every id: JobId, number: Int {
+    left = @announced_size(id) - number * piece_size
+    if number >= 0 and left > 0 {
+      @pieces.row((id, number))?.bytes.size == min(left, piece_size)
+    } else {
+      @pieces.row((id, number)) is none
+    }
+  }
+}
+
+pub proof fn new_state_has_whole_pictures() { claim State {}.has_whole_pictures() }
+
 // ## Members
 
 // Someone else's job looks the same as one that doesn't exist.
@@ -188,6 +239,7 @@ pub fn State.has_results_for(self, member: Member) -> Bool {
 
 pub fn State.picture_size(self, member: Member, id: JobId) -> PictureSize fails Rejection {
   claim if @request_of(member, id) is none { fails Rejection.missing }
+  claim if succeeds { result == @announced_size(id) }
 
   match @job_of(member, id).stage {
     :queued | :rendering(_) => fail Rejection.unfinished
@@ -201,9 +253,24 @@ pub fn State.picture(self, member: Member, id: JobId) -> List<List<u8>> fails Re
   claim succeeds
     == (@request_of(member, id) is not none and @jobs.row(id)?.stage is some(:finished(:ready(_))))
   claim if @request_of(member, id) is none { fails Rejection.missing }
+  claim if succeeds and @has_whole_pictures() { result.join("").size == @announced_size(id) }
+  claim every bytes: List<u8> {
+    if succeeds and @has_picture(id, bytes) { result.join("") == bytes }
+  }
 
-  _ = @picture_size(member, id)
-  @pieces.all().under(id).map(row => row.value().bytes)
+  size = @picture_size(member, id)
+  var pieces = List<List<u8>>()
+  for number in 0..size.ceil_div(piece_size) {
+    invariant if @has_whole_pictures() { pieces.join("").size == min(number * piece_size, size) }
+    invariant every bytes: List<u8> {
+      if @has_picture(id, bytes) { pieces.join("") == bytes[..min(number * piece_size, size)] }
+    }
+
+    piece = @pieces.get((id, number)) else panic("a picture has all its pieces")
+    pieces.push(piece.bytes)
+  }
+
+  pieces
 }
 
 // Returns the id of the job that makes this figure, which is `new_id` if there wasn't one.
@@ -356,6 +423,12 @@ pub fn State.deliver(edit self, id: JobId, bytes: [u8]) fails Rejection {
   claim @has_same_requests(old self)
   claim @has_same_jobs_except(old self, id)
   claim succeeds == ((old self).is_unfinished(id) and 1 <= bytes.size <= 32 << 20)
+  claim if succeeds { @has_picture(id, bytes) }
+  claim every number: Int {
+    if not (0 <= number * piece_size < bytes.size) {
+      @pieces.row((id, number)) == (old self).pieces.row((id, number))
+    }
+  }
 
   size = PictureSize.of(bytes.size) else fail Rejection.size
   if not @jobs.update(id, job => job.deliver(size)) { fail Rejection.missing }

@@ -88,6 +88,12 @@ test "the rules refuse changes that no command makes" {
   expect broken_by(state => state.pieces.remove(("a", 0))) == "a picture is kept as long as its job"
   expect broken_by(state => state.jobs.put("a", Job(figure_named("a"), "ann", 1)))
     == "a job's figure and result never change"
+
+  // A piece can't be added to a finished picture, or where there's no job.
+  for key in [("a", 1), ("b", 0)] {
+    expect broken_by(state => state.pieces.put(key, Piece { bytes: [0] }))
+      == "a piece is only added as its picture is delivered"
+  }
 }
 
 // ## A model
