@@ -4,10 +4,22 @@ import server/rules
 import server/store
 import ./job { Job, Member, Stage }
 import ./protocol { MemberCommand }
+import ./rejection { Rejection }
 import ./state { database, JobId, State }
 import ./waiting
 
 pub fn respond(edit connection: listener.Connection, member: Member, command: MemberCommand) {
+  // Each change is the one that was asked for, and is made for this member.
+  claim before State.request(_, who, priority, figure, _) {
+    who == member and command == :request(priority, figure)
+  }
+
+  claim before State.withdraw(_, who, id) {
+    who == member and (command == :cancel(id) or command == :confirm(id))
+  }
+
+  claim before State.job_of(_, who, _) { who == member }
+
   reply: Text = match command {
     :request(priority, figure) => {
       id = database.change(rules.no_caller(), (state, tx) => {
@@ -54,13 +66,44 @@ fn wait_for_result(edit connection: listener.Connection, member: Member, wait: D
 }
 
 fn send_picture(edit connection: listener.Connection, member: Member, id: JobId) {
-  size = database.state().picture_size(member, id)
-  connection.reserve_memory(size)
+  // It sends the reply for this member's job, and nothing else.
+  claim never uses listener.Connection.send except [send_parts]
+  claim if succeeds { send_parts.calls.size == 1 }
+  claim before send_parts(_, sent) {
+    any fetch_reply(_, who, asked) returned reply {
+      who == member and asked == id and sent == reply
+    }
+  }
+
+  connection.reserve_memory(database.state().picture_size(member, id))
 
   // One read gets all of it, so a confirmation from another connection can't cut it short.
-  pieces = store.read_state(database.state(), state => state.picture(member, id))
-  connection.send("OK {size}\n")
-  for piece in pieces { connection.send(piece) }
+  parts = store.read_state(database.state(), state => fetch_reply(state, member, id))
+  send_parts(edit connection, parts)
+}
+
+// Returns the reply in parts, since joining them would copy the picture.
+fn fetch_reply(state: State, member: Member, id: JobId) -> List<List<u8>> fails Rejection {
+  claim every bytes: List<u8> {
+    if succeeds and state.has_picture(id, bytes) {
+      result.join("") == "OK " + signed_decimal(bytes.size) + "\n" + bytes
+    }
+  }
+
+  var parts = state.picture(member, id)
+  parts.insert(0, "OK {state.picture_size(member, id)}\n".into_bytes())
+  parts
+}
+
+fn send_parts(edit connection: listener.Connection, parts: [List<u8>]) {
+  // Each part is sent once, in order.
+  claim before listener.Connection.send(_, sent) {
+    parts.get(listener.Connection.send.calls.size) == sent
+  }
+
+  claim if succeeds { listener.Connection.send.calls.size == parts.size }
+
+  for part in parts { connection.send(part) }
 }
 
 fn list_reply(state: State, member: Member) -> Text {

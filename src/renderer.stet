@@ -3,10 +3,18 @@ import server/jobs
 import server/listener
 import server/rules
 import ./protocol { RendererCommand }
-import ./state { database }
+import ./state { database, State }
 import ./waiting
 
 pub fn respond(edit connection: listener.Connection, command: RendererCommand, lease: Duration) {
+  // The picture that's saved is the bytes that followed the command, for the job that it named.
+  claim before State.deliver(_, id, saved) {
+    command is :deliver(named, size)
+      and id == named
+      and saved.size == size
+      and any listener.Connection.read_exact(_, _) returned bytes { saved == bytes }
+  }
+
   reply: Text = match command {
     :take_job(wait) => wait_for_job(edit connection, wait, lease) else "NONE"
     :renew(id, attempt) => {
