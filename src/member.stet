@@ -18,7 +18,10 @@ pub fn respond(edit connection: listener.Connection, member: Member, command: Me
     who == member and (command == :cancel(id) or command == :confirm(id))
   }
 
+  // It only looks up this member's jobs.
   claim before State.job_of(_, who, _) { who == member }
+  claim before State.jobs_of(_, who) { who == member }
+  claim before State.inbox_of(_, who) { who == member }
 
   reply: Text = match command {
     :request(priority, figure) => {

@@ -7,6 +7,9 @@ import ./state { database, State }
 import ./waiting
 
 pub fn respond(edit connection: listener.Connection, command: RendererCommand, lease: Duration) {
+  claim before State.renew(_, id, attempt, _) { command == :renew(id, attempt) }
+  claim before State.give_up(_, id, attempt, reason) { command == :give_up(id, attempt, reason) }
+
   // The picture that's saved is the bytes that followed the command, for the job that it named.
   claim before State.deliver(_, id, saved) {
     command is :deliver(named, size)

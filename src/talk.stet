@@ -22,6 +22,15 @@ pub const options: listener.Options = listener.Options {
 }
 
 pub fn handle_connection(edit connection: listener.Connection, roster: Roster, lease: Duration) {
+  // Commands only run after a sign-in, and in the role and the name that the token was good for.
+  claim before member.respond(_, who, _) {
+    any Roster.identify(_, _, role, _) returned name { role is :member and who == name }
+  }
+
+  claim before renderer.respond(_, _, _) {
+    any Roster.identify(_, _, role, _) returned _ { role is :renderer }
+  }
+
   connection.mark_idle()
   line = connection.read_line(max_sign_in_size)
   (role, name) = sign_in(connection.socket, line, roster) catch reason {
