@@ -93,7 +93,14 @@ pub proof fn equal_exactly_when_colors_agree(a: [Span], b: [Span]) {
   if colors_agree(a, b) { is_unique(Coloring(a).spans, Coloring(b).spans) }
 }
 
-spec fn colors_agree(a: [Span], b: [Span]) -> Bool {
+// There's only one standard form for each way to color the residues.
+pub proof fn colors_decide_the_form(a: Coloring, b: Coloring) {
+  claim if colors_agree(a.spans, b.spans) { a == b }
+
+  if colors_agree(a.spans, b.spans) { is_unique(a.spans, b.spans) }
+}
+
+pub spec fn colors_agree(a: [Span], b: [Span]) -> Bool {
   every residue: Int { color_at(a, residue) == color_at(b, residue) }
 }
 

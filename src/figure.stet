@@ -2,6 +2,7 @@
 // when their Figures are equal.
 import sha256
 import ./coloring { Color, Coloring, Residue, Span }
+import ./notation
 import ./rejection { Rejection }
 
 const max_name_size = 128
@@ -22,6 +23,18 @@ fn is_name(text: Str) -> Bool {
 
 // Reads words such as `1ubq front 800x600 1..76=#ccc 48=#ff0000`.
 pub fn parse(words: [Str]) -> Figure fails Rejection {
+  // It returns a figure that the words mean. If they mean one, it returns that one and no other.
+  claim if succeeds { notation.spells_figure(words, result) }
+  claim every figure: Figure {
+    if notation.spells_figure(words, figure) and words.size - 3 <= 5_000 {
+      succeeds and result == figure
+    }
+  } by {
+    if succeeds {
+      coloring.colors_decide_the_form(result.coloring, figure.coloring)
+    }
+  }
+
   [structure, view, size, ..] = words else fail Rejection.arguments
   ranges = words[3..]
   if ranges.size > max_ranges { fail Rejection.arguments }
@@ -37,6 +50,11 @@ pub fn parse(words: [Str]) -> Figure fails Rejection {
 
 // The Protein Data Bank's ids ignore case. Any other name may be a file's, so its case is kept.
 fn parse_structure(word: Str) -> Name? {
+  claim if result is some(name) { notation.spells_structure(word, name) }
+  claim every name: Name {
+    if notation.spells_structure(word, name) { result == name }
+  }
+
   is_pdb_id = word.size == 4
     and word[0] is '1'..='9'
     and word.bytes.all(byte => byte.is_letter() or byte.is_digit())
@@ -45,6 +63,11 @@ fn parse_structure(word: Str) -> Name? {
 }
 
 fn parse_size(word: Str) -> (Pixels, Pixels)? {
+  claim if result is some((width, height)) { notation.spells_size(word, width, height) }
+  claim every width: Pixels, height: Pixels {
+    if notation.spells_size(word, width, height) { result == (width, height) }
+  }
+
   (width, height) = word.cut('x')
   (try parse_pixels(width), try parse_pixels(try height))
 }
@@ -52,6 +75,11 @@ fn parse_size(word: Str) -> (Pixels, Pixels)? {
 fn parse_pixels(digits: Str) -> Pixels? { Pixels.of(try digits.parse_digits(10)) }
 
 fn parse_span(word: Str) -> Span fails Rejection {
+  claim if succeeds { notation.spells_span(word, result) }
+  claim every span: Span {
+    if notation.spells_span(word, span) { succeeds and result == span }
+  }
+
   (range, color) = word.cut('=')
   (first, last) = parse_range(range) else fail Rejection.range
   Span {
@@ -62,6 +90,14 @@ fn parse_span(word: Str) -> Span fails Rejection {
 }
 
 fn parse_range(text: Str) -> (Residue, Residue)? {
+  claim if result is some((first, last)) {
+    first <= last and notation.spells_range(text, first, last)
+  }
+
+  claim every first: Residue, last: Residue {
+    if first <= last and notation.spells_range(text, first, last) { result == (first, last) }
+  }
+
   (from, to) = text.cut_text("..")
   first = try Residue.of(try from.to_int())
   last = try Residue.of(try (to else from).to_int())
@@ -71,6 +107,11 @@ fn parse_range(text: Str) -> (Residue, Residue)? {
 // There are no names for colors, because programs disagree about them: green is #00ff00 in PyMOL
 // and #008000 on the web.
 fn parse_color(text: Str) -> Color? {
+  claim if result is some(color) { notation.spells_color(text, color) }
+  claim every color: Color {
+    if notation.spells_color(text, color) { result == color }
+  }
+
   digits = try text.strip_prefix("#")
   value = try digits.parse_digits(16)
   match digits.size {

@@ -4,6 +4,15 @@ test "only a Protein Data Bank id ignores case" {
   expect standard("1ubq front 0800x600") == "1UBQ front 800x600"
   expect standard("Model_2.cif Front 1x32768") == "Model_2.cif Front 1x32768"
   expect standard("actb 30,-45,0 1x1") == "actb 30,-45,0 1x1"
+  expect standard("9xYz 1ubq 1x1") == "9XYZ 1ubq 1x1"
+  for name in ["0abc", "1ab", "1abcd", "1a_c", "1a.c"] {
+    expect standard("{name} front 1x1") == "{name} front 1x1"
+  }
+}
+
+test "a name may have 128 letters, digits and marks" {
+  name = "0aZ_-.,9".repeat(16)
+  expect standard("{name} {name} 32768x1") == "{name} {name} 32768x1"
 }
 
 test "a name can't pass for a path or an option" {
@@ -25,6 +34,22 @@ test "ranges are sorted, joined and painted over" {
   expect colors("5=#fff 1..9=#000") == "1..9=#000000"
   expect colors("-5..-1=#000 1..2=#000") == "-5..-1=#000000 1..2=#000000"
   expect colors("") == ""
+}
+
+test "a residue's number may have a sign, leading zeros and nine digits" {
+  expect colors("-999999999..999999999=#fff") == "-999999999..999999999=#ffffff"
+  expect colors("-7=#fff +7=#fff") == "-7..-7=#ffffff 7..7=#ffffff"
+  expect colors("-01..-0=#fff 0000000001=#fff") == "-1..1=#ffffff"
+  expect colors("-1000000000=#fff") fails :range
+}
+
+test "each short color reaches the renderer with its digits doubled" {
+  digits = "0123456789abcdef".char_list()
+  for r in digits {
+    for g in digits {
+      for b in digits { expect colors("1=#{r}{g}{b}") == "1..1=#{r}{r}{g}{g}{b}{b}" }
+    }
+  }
 }
 
 test "a bad range or color is refused" {

@@ -2,6 +2,7 @@
 import ./access { Role }
 import ./figure { Figure }
 import ./job { PictureSize, Priority, Reason }
+import ./notation
 import ./rejection { Rejection }
 import ./state { JobId }
 
@@ -33,6 +34,11 @@ pub fn parse_sign_in(line: [u8]) -> (Role, Text) fails Rejection {
 }
 
 pub fn parse_member_command(line: [u8]) -> MemberCommand fails Rejection {
+  // A request has the priority and the figure that its line spells.
+  claim if succeeds and result is :request(priority, wanted) {
+    line.utf8() is some(text) and notation.spells_request(text.words().list(), priority, wanted)
+  }
+
   words = (line.utf8() else fail Rejection.unknown).words().list()
   match words {
     ["REQUEST", priority, ..] =>

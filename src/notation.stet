@@ -1,0 +1,81 @@
+// What a request's words mean, as README.md gives it. This is only for claims. It says how a thing
+// is written and not how to read it, and must share no code with the parser that it checks.
+import ./coloring { Span, colors_agree }
+import ./figure { Figure }
+
+// `REQUEST PRIORITY FIGURE`.
+pub spec fn spells_request(words: [Str], priority: Int, figure: Figure) -> Bool {
+  words.size >= 2
+    and words[0] == "REQUEST"
+    and spells_number(words[1], 10, priority)
+    and spells_figure(words[2..], figure)
+}
+
+// `STRUCTURE VIEW WIDTHxHEIGHT`, and then ranges that give each residue the figure's color.
+pub spec fn spells_figure(words: [Str], figure: Figure) -> Bool {
+  words.size >= 3
+    and spells_structure(words[0], figure.structure)
+    and words[1] == figure.view
+    and spells_size(words[2], figure.width, figure.height)
+    and any spans: List<Span> {
+      spells_spans(words[3..], spans) and colors_agree(spans, figure.coloring.spans)
+    }
+}
+
+// A Protein Data Bank id stands for the same id in capitals. Any other name stands for itself.
+pub spec fn spells_structure(word: [u8], name: [u8]) -> Bool {
+  if word.size == 4 and '1' <= word[0] <= '9' and (every byte in word { digit_of(byte) < 36 }) {
+    name.size == 4 and every i in 0..4 {
+      Int(name[i]) == if word[i] >= 'a' { word[i] - 32 } else { Int(word[i]) }
+    }
+  } else {
+    name == word
+  }
+}
+
+// `WIDTHxHEIGHT`.
+pub spec fn spells_size(word: [u8], width: Int, height: Int) -> Bool {
+  any at in 0..word.size {
+    word[at] == 'x'
+      and spells_number(word[..at], 10, width)
+      and spells_number(word[at + 1..], 10, height)
+  }
+}
+
+spec fn spells_spans(words: [Str], spans: [Span]) -> Bool {
+  words.size == spans.size and every i in 0..words.size { spells_span(words[i], spans[i]) }
+}
+
+// `#rrggbb` in either case, or `#rgb`, which is short for each digit written twice.
+pub spec fn spells_color(text: [u8], color: Int) -> Bool {
+  match text {
+    ['#', r, g, b] => spells_number([r, r, g, g, b, b], 16, color)
+    ['#', _, _, _, _, _, _] => spells_number(text[1..], 16, color)
+    else => false
+  }
+}
+
+spec fn spells_number(digits: [u8], radix: Int, number: Int) -> Bool {
+  digits.size > 0
+    and (every digit in digits { digit_of(digit) < radix })
+    and value_of_digits(digits, radix) == number
+}
+
+// `FIRST..LAST`, or a lone number for a range of one. `parsed_int` is std's, and allows a sign.
+pub spec fn spells_range(text: [u8], first: Int, last: Int) -> Bool {
+  (parsed_int(text) == first and last == first) or any at in 0..text.size - 1 {
+    text[at] == '.'
+      and text[at + 1] == '.'
+      and parsed_int(text[..at]) == first
+      and parsed_int(text[at + 2..]) == last
+  }
+}
+
+// `RANGE=COLOR`.
+pub spec fn spells_span(word: [u8], span: Span) -> Bool {
+  any at in 0..word.size {
+    word[at] == '='
+      and spells_range(word[..at], span.first, span.last)
+      and spells_color(word[at + 1..], span.color)
+  }
+}
