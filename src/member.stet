@@ -87,6 +87,7 @@ fn send_picture(edit connection: listener.Connection, member: Member, id: JobId)
 
 // Returns the reply in parts, since joining them would copy the picture.
 fn fetch_reply(state: State, member: Member, id: JobId) -> List<List<u8>> fails Rejection {
+  claim succeeds == (state.request_of(member, id) is not none and state.announced_size(id) > 0)
   claim every bytes: List<u8> {
     if succeeds and state.has_picture(id, bytes) {
       result.join("") == "OK " + signed_decimal(bytes.size) + "\n" + bytes

@@ -39,6 +39,14 @@ pub fn parse_member_command(line: [u8]) -> MemberCommand fails Rejection {
     line.utf8() is some(text) and notation.spells_request(text.words().list(), priority, wanted)
   }
 
+  // A line that spells a request is accepted, unless it has too many ranges.
+  claim every priority: Priority, wanted: Figure {
+    if line.utf8() is some(text)
+        and notation.spells_request(text.words().list(), priority, wanted) {
+      text.words().list().size - 5 > 5_000 or (succeeds and result == :request(priority, wanted))
+    }
+  }
+
   words = (line.utf8() else fail Rejection.unknown).words().list()
   match words {
     ["REQUEST", priority, ..] =>

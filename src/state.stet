@@ -119,7 +119,7 @@ pub const database = saved_state.Database<State>.new()
 // ## Terms for claims
 
 // The priority that a member has asked for, or none if they aren't among the job's requesters.
-spec fn State.request_of(self, member: Member, id: JobId) -> Priority? {
+pub spec fn State.request_of(self, member: Member, id: JobId) -> Priority? {
   job = try @jobs.row(id)
   job.requesters.get(member)
 }
@@ -281,8 +281,8 @@ pub fn State.request(
   figure: Figure,
   new_id: JobId,
 ) -> JobId fails Rejection {
-  // The member is left waiting for just the figure that they asked for.
-  claim if succeeds { @jobs.row(result) is some(job) and job.figure == figure }
+  // The member is left waiting for just the figure that they asked for, and not for a failed job.
+  claim if succeeds { @offers(result, figure) }
   claim if succeeds { @request_of(member, result) == priority }
   claim if succeeds { @has_same_requests_except(old self, member, result) }
 
