@@ -2,6 +2,7 @@
 import tasks
 import server/scenarios {
   checkpoint, close, move_clock, power_loss, send_sigterm, set_disk_fault, start, wait, write_bytes,
+  write_bytes_until,
 }
 
 with scenarios
@@ -547,6 +548,40 @@ test "a latecomer who races the last confirmation gets the picture or a new job"
     } else {
       expect send("gpu1", "TAKE") == "OK {id} 1 60 m front 8x6"
     }
+  })
+}
+
+test "a fetch that races the last confirmation gets the whole picture or none of it" {
+  with_server(() => {
+    id = request("ann", "5 m front 8x6")
+    picture = List.filled_by(70_000, i => u8(i % 251))  // This takes two pieces.
+    expect deliver("gpu1", id, picture) == "OK"
+    expect send("ann's laptop", "MEMBER {token_of("ann")}") == "OK ann"
+    (fetched, reply) = simulate(only: [], () => {
+      tasks.all(
+        () => write_bytes("ann", "FETCH {id}\n", 5s).bytes(),
+        () => send("ann's laptop", "CONFIRM {id}"),
+      )
+    })
+
+    expect reply == "OK"
+    expect fetched == "ERR missing\n" or fetched == concat(["OK 70000\n", picture])
+  })
+}
+
+test "a member who hangs up partway through a fetch keeps the picture" {
+  with_server(() => {
+    id = request("ann", "5 m front 8x6")
+    picture = List.filled_by(300_000, i => u8(i % 251))
+    expect deliver("gpu1", id, picture) == "OK"
+    part = write_bytes_until("ann", "FETCH {id}\n", 0s, _ => true).bytes()
+    expect part.size < picture.size
+    wait(1s)  // The server sends what the connection has room for, and waits.
+    close("ann")
+    wait(1s)
+
+    expect send("ann", "MEMBER {token_of("ann")}") == "OK ann"
+    expect has_picture("ann", id, picture)
   })
 }
 
