@@ -652,9 +652,12 @@ test "on a full disk a picture is refused, and can be delivered once there's roo
   })
 }
 
-// No write at all succeeds on the simulated full disk, even in the space that the store has kept in
-// reserve. So this uses the moment afterward, when the store still counts as full. test/run.py
-// fills the real server's memory.
+// With `set_disk_fault(:full)` no write at all succeeds. This leaves the store the space that it
+// has kept in reserve. test/run.py fills the real server's memory.
+fn use_up_disk_space() {
+  scenarios.main_host().edit_disk(disk => { disk.free_bytes = 0 })
+}
+
 test "while the store is full, a renderer can renew, and members can cancel and confirm" {
   with_server(() => {
     done = start_shared_job()
@@ -670,10 +673,9 @@ test "while the store is full, a renderer can renew, and members can cancel and 
       ("ann", "CONFIRM {done}", "OK"),
       ("bob", "CONFIRM {done}", "OK"),
     ]
+    use_up_disk_space()
     for (client, command, reply) in commands {
-      set_disk_fault(:full)
-      expect deliver("gpu1", slow, "png") == "ERR busy"
-      set_disk_fault(:ok)
+      expect deliver("gpu1", slow, "png") == "ERR busy"  // The store is full, and stays so.
       expect send(client, command) == reply
     }
 

@@ -1,6 +1,7 @@
 // Carries out a member's commands, and words their replies.
 import server/listener
 import server/rules
+import server/saved_state
 import server/store
 import ./job { Job, Member, Stage }
 import ./protocol { MemberCommand }
@@ -17,6 +18,9 @@ pub fn respond(edit connection: listener.Connection, member: Member, command: Me
   claim before State.withdraw(_, who, id) {
     who == member and (command == :cancel(id) or command == :confirm(id))
   }
+
+  // Members make room by canceling and confirming, so a full store has to let those through.
+  claim before State.withdraw(_, _, _) { saved_state.Tx.allow_when_full called }
 
   // It only looks up this member's jobs.
   claim before State.job_of(_, who, _) { who == member }

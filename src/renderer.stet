@@ -2,6 +2,7 @@
 import server/jobs
 import server/listener
 import server/rules
+import server/saved_state
 import ./protocol { RendererCommand }
 import ./state { database, State }
 import ./waiting
@@ -9,6 +10,9 @@ import ./waiting
 pub fn respond(edit connection: listener.Connection, command: RendererCommand, lease: Duration) {
   claim before State.renew(_, id, attempt, _) { command == :renew(id, attempt) }
   claim before State.give_up(_, id, attempt, reason) { command == :give_up(id, attempt, reason) }
+
+  // A full store mustn't cost a renderer its lease.
+  claim before State.renew(_, _, _, _) { saved_state.Tx.allow_when_full called }
 
   // The picture that's saved is the bytes that followed the command, for the job that it named.
   claim before State.deliver(_, id, saved) {
