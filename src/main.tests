@@ -686,3 +686,18 @@ test "while the store is full, a renderer can renew, and members can cancel and 
     expect send("bob", "LIST") == "OK 0"
   })
 }
+
+test "while the store is full, a silent renderer's job still goes back in the queue" {
+  with_server(() => {
+    id = start_shared_job()
+    use_up_disk_space()
+    expect deliver("gpu1", id, "png") == "ERR busy"
+    wait(61s)
+    expect send("cy", "REQUEST 5 another front 8x6") == "ERR busy"
+    expect send("ann", "LIST") == "OK 1\n{id} queued 5 5 m front 8x6"
+
+    scenarios.main_host().edit_disk(disk => { disk.free_bytes = 1 << 30 })
+    wait(5s)
+    expect send("gpu2", "TAKE") == "OK {id} 2 60 m front 8x6"
+  })
+}

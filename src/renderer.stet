@@ -66,5 +66,12 @@ fn take_job(lease: Duration) -> Text? {
 // Runs until the server stops. A lease isn't tied to a connection, so a renderer may hang up while
 // it works.
 pub fn requeue_abandoned_jobs() {
-  jobs.when_due(database, state => state.lease_ends(), (state, _, id) => state.requeue(id))
+  jobs.when_due(
+    database,
+    state => state.lease_ends(),
+    (state, tx, id) => {
+      tx.allow_when_full()
+      state.requeue(id)
+    },
+  )
 }
