@@ -23,6 +23,8 @@
 - The first picture to be delivered counts, even if its renderer's lease has ended. Only the latest attempt can renew or fail a job, which it can do late if nobody has taken the job since.
 - A job whose renderers keep dying is retried until its requesters cancel it.
 - A lease outlasts its connection and a restart, and goes on running while the server is down.
+- When the store is full, a command that adds data gets `ERR busy`. `CANCEL`, `CONFIRM` and `RENEW` still work while its reserve lasts, and a job whose lease ends still goes back in the queue.
+- A residue's number may have a plus sign or leading zeros, which make no difference.
 - Renderers are trusted. Any of them can act on a job whose id it knows, and a picture's bytes aren't checked.
 - Someone else's job gets `ERR missing`, like one that doesn't exist.
-- A connection is closed after a minute of silence before sign-in or inside a command, and after an hour between commands.
+- A connection is closed after a minute of silence before sign-in or inside a command, and after an hour between commands. A wait in `TAKE` or `INBOX` doesn't count as silence.
