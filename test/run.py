@@ -8,6 +8,7 @@ import os
 import random
 import socket
 import subprocess
+import timeit
 from concurrent.futures import ThreadPoolExecutor
 
 PORT = int(os.environ["PORT"])
@@ -119,6 +120,20 @@ def fill_quota():
     assert len(member.listing("INBOX")) == MAX_REQUESTS
 
 
+def list_detailed_figures():
+    """A list has no colors in it, and the server's one core mustn't spend any time on them."""
+
+    def time_list(name, ranges):
+        member = Client("MEMBER", name)
+        for i in range(100):
+            member.ask(f"REQUEST 0 {name}-{i} front 8x6 {ranges}")
+        return min(timeit.repeat(lambda: member.listing("LIST"), number=1, repeat=200))
+
+    plain = time_list(MEMBERS[2], "")
+    detailed = time_list(MEMBERS[3], " ".join(gradient()))
+    assert detailed < 3 * plain, f"LIST took {detailed / plain:.0f} times as long"
+
+
 def send_longest_line():
     member = Client("MEMBER", MEMBERS[1])
     assert member.send("LIST".ljust(MAX_LINE_SIZE)) == "OK 0"
@@ -181,6 +196,7 @@ def main():
     with Server() as process:
         collect_picture(job, picture)
         fill_quota()
+        list_detailed_figures()
         send_longest_line()
         process.terminate()
         assert process.wait(timeout=10) == 0
