@@ -1,3 +1,6 @@
+import tasks
+import ./coloring { Coloring, Span }
+
 fn figure_named(structure: Str) -> Figure { figure.parse([structure, "front", "8x6"]) }
 
 // Each structure's name serves as its job's id.
@@ -66,6 +69,31 @@ test "a picture of any size reads back whole" {
   state.deliver("a", picture)
   state.deliver("ab", "another")
   expect state.picture("ann", "a").join("") == picture
+}
+
+// Lookups run on the core that all clients share, for up to 1,000 jobs at a time. These colors take
+// 240 KB, so the memory limit stops any lookup that copies them.
+test "no lookup copies a figure's colors" {
+  background = Span { first: 0, last: 10_000, color: 0 }
+  spots = List.filled_by(4_999, i => Span { first: 2 * i + 1, last: 2 * i + 1, color: 1 })
+  coloring = Coloring([background] + spots)
+  figure = Figure { structure: "m", view: "front", width: 8, height: 6, coloring }
+
+  var state = State {}
+  id = state.request("ann", 5, figure, "a")
+  stage = each("queued", "rendering", "ready", "failed")
+  if stage != "queued" { _ = state.start_next(Moment.epoch()) }
+  if stage == "ready" { state.deliver(id, "png") }
+  if stage == "failed" { state.give_up(id, 1, "oops") }
+
+  tasks.isolated(limits: tasks.Limits { memory: 128 << 10 }, () => {
+    expect state.jobs_of("ann") == [id]
+    expect state.job_of("ann", id).figure.coloring.spans.size == 9_999
+    expect state.job_of("bob", id) fails :missing
+    expect state.inbox_of("ann").is_empty() != state.has_results_for("ann")
+    expect (state.next_in_queue() == id) == (stage == "queued")
+    if stage == "ready" { expect state.picture("ann", id).join("") == "png" }
+  })
 }
 
 // ## The rules on every change
