@@ -16,7 +16,7 @@ pub type Stage = queued | rendering(lease_end: Moment) | finished(Outcome)
 
 // The job's priority isn't stored, so it can't outlast the request that raised it.
 pub type Job {
-  pub readonly figure: Figure,
+  pub readonly figure: Frozen<Figure>,  // Each lookup copies the job, and this can take 240 KB.
   pub readonly requesters: Map<Member, Priority>,
   pub readonly stage: Stage = :queued,
   pub readonly attempt: Size = 0,  // How many times it has been handed to a renderer.
@@ -25,7 +25,7 @@ pub type Job {
 pub Job is store.Row
 
 pub fn Job.new(figure: Figure, member: Member, priority: Priority) -> Job {
-  Job { figure, requesters: Map.of_pairs([(member, priority)]) }
+  Job { figure: Frozen.of(figure), requesters: Map.of_pairs([(member, priority)]) }
 }
 
 pub fn Job.priority(self) -> Priority {

@@ -321,7 +321,7 @@ fn State.check_quota(self, member: Member) fails Rejection {
 // The digest only narrows the search. Whether two requests merge depends on the figures themselves.
 fn State.job_for(self, figure: Figure) -> (JobId, Job)? {
   (id, job) = try @jobs.find(it => it.figure, figure.digest())
-  if job.figure == figure { (id, job) } else { none }
+  if job.figure.value == figure { (id, job) } else { none }
 }
 
 pub fn State.withdraw(edit self, member: Member, id: JobId) fails Rejection {
