@@ -653,7 +653,7 @@ test "on a full disk a picture is refused, and can be delivered once there's roo
 }
 
 // With `set_disk_fault(:full)` no write at all succeeds. This leaves the store the space that it
-// has kept in reserve. test/run.py fills the real server's memory.
+// has kept in reserve. test/full.py fills the real server's memory.
 fn use_up_disk_space() {
   scenarios.main_host().edit_disk(disk => { disk.free_bytes = 0 })
 }

@@ -1,0 +1,68 @@
+"""What the scripts share: the built server, and a client for it.
+
+The test runner starts each script in an empty folder, and sets PROGRAM and PORT.
+"""
+import os
+import socket
+import subprocess
+
+PORT = int(os.environ["PORT"])
+MEMBERS = [f"member{i}" for i in range(50)]
+MAX_PICTURE_SIZE = 32 << 20
+MAX_RANGES = 5_000
+
+
+def token_of(name):
+    return f"secret-token-of-{name}"
+
+
+class Server:
+    def __init__(self, *flags, **variables):
+        self.flags = flags
+        self.variables = variables
+
+    def __enter__(self):
+        tokens = {
+            "MEMBERS": ",".join(f"{name}:{token_of(name)}" for name in MEMBERS),
+            "RENDERERS": f"gpu:{token_of('gpu')}",
+        }
+        command = [os.environ["PROGRAM"], "--listen", f"127.0.0.1:{PORT}", *self.flags]
+        variables = os.environ | tokens | self.variables
+        self.process = subprocess.Popen(command, env=variables, stdout=subprocess.PIPE)
+        assert self.process.stdout.readline().startswith(b"listening on")
+        return self.process
+
+    def __exit__(self, *_):
+        self.process.kill()
+        self.process.wait()
+
+
+class Client:
+    def __init__(self, role, name):
+        self.socket = socket.create_connection(("127.0.0.1", PORT), timeout=60)
+        self.input = self.socket.makefile("rb")
+        assert self.ask(f"{role} {token_of(name)}") == name
+
+    def read_line(self):
+        return self.input.readline().decode().rstrip("\n")
+
+    def send(self, line, body=b""):
+        self.socket.sendall(line.encode() + b"\n" + body)
+        return self.read_line()
+
+    def ask(self, line, body=b""):
+        """Returns what follows OK in the reply."""
+        reply = self.send(line, body)
+        assert reply.startswith("OK"), f"{line[:60]} gave {reply!r}"
+        return reply[3:]
+
+    def listing(self, command):
+        return [self.read_line() for _ in range(int(self.ask(command)))]
+
+    def fetch(self, job):
+        return self.input.read(int(self.ask(f"FETCH {job}")))
+
+
+def gradient():
+    """Returns the most ranges that a request may have, in standard form."""
+    return [f"{3 * i}..{3 * i + 1}=#{i:06x}" for i in range(MAX_RANGES)]
