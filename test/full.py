@@ -1,8 +1,9 @@
 #!/usr/bin/env python3
 """Runs the built server with its memory full."""
 import itertools
+import random
 
-from harness import MEMBERS, Client, Server, gradient
+from harness import MAX_PICTURE_SIZE, MEMBERS, Client, Server, gradient
 
 FILLER_NUMBERS = itertools.count()
 
@@ -54,9 +55,31 @@ def make_room_in_full_store():
     bob.ask("REQUEST 5 another front 8x6")
 
 
+def deliver_to_first_member(picture):
+    job = Client("MEMBER", MEMBERS[0]).ask(f"REQUEST 5 kept front 8x6 {' '.join(gradient())}")
+    Client("RENDERER", "gpu").ask(f"DELIVER {job} {len(picture)}", picture)
+    return job
+
+
+def collect_from_full_store(job, picture):
+    """Collecting pictures is how members make room, so it mustn't need any."""
+    member = Client("MEMBER", MEMBERS[0])
+    fill_memory([Client("MEMBER", name) for name in MEMBERS[2:]])
+    assert member.fetch(job) == picture
+    member.ask(f"CONFIRM {job}")
+
+
 def main():
     with Server("--data", "small", STET_MEMORY="64M"):
         make_room_in_full_store()
+
+    # Saving the largest picture takes more memory than the next server has.
+    picture = random.randbytes(MAX_PICTURE_SIZE)
+    with Server("--data", "kept"):
+        job = deliver_to_first_member(picture)
+
+    with Server("--data", "kept", STET_MEMORY="128M"):
+        collect_from_full_store(job, picture)
 
 
 if __name__ == "__main__":
