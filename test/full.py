@@ -61,6 +61,29 @@ def deliver_to_first_member(picture):
     return job
 
 
+def serve_others_beside_slow_readers(job, picture):
+    """A reply that's waiting to be read mustn't hold the memory that other clients need."""
+    replies = {
+        f"FETCH {job}": f"OK {len(picture)}\n".encode() + picture,
+        f"SHOW {job}": f"OK kept front 8x6 {' '.join(gradient())}\n".encode(),
+        "LIST": f"OK 1\n{job} ready 5 5 kept front 8x6\n".encode(),
+        "INBOX": f"OK 1\n{job} ready kept front 8x6 {len(picture)}\n".encode(),
+    }
+    readers = [(Client("MEMBER", MEMBERS[0]), command) for command in list(replies) * 10]
+    for reader, command in readers:
+        reader.socket.sendall(f"{command}\n".encode())
+    for reader, command in readers:
+        assert reader.input.peek(2).startswith(b"OK"), command
+
+    bob, small = Client("MEMBER", MEMBERS[1]), picture[: 1 << 20]
+    other = bob.ask("REQUEST 5 other front 8x6")
+    Client("RENDERER", "gpu").ask(f"DELIVER {other} {len(small)}", small)
+    assert bob.fetch(other) == small
+
+    for reader, command in readers:
+        assert reader.input.read(len(replies[command])) == replies[command], command
+
+
 def collect_from_full_store(job, picture):
     """Collecting pictures is how members make room, so it mustn't need any."""
     member = Client("MEMBER", MEMBERS[0])
@@ -79,6 +102,7 @@ def main():
         job = deliver_to_first_member(picture)
 
     with Server("--data", "kept", STET_MEMORY="128M"):
+        serve_others_beside_slow_readers(job, picture)
         collect_from_full_store(job, picture)
 
 
