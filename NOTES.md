@@ -24,6 +24,7 @@
 - A job whose renderers keep dying is retried until its requesters cancel it.
 - A lease outlasts its connection and a restart, and goes on running while the server is down.
 - When the store is full, a command that adds data gets `ERR busy`. `CANCEL`, `CONFIRM` and `RENEW` still work while its reserve lasts, and a job whose lease ends still goes back in the queue.
+- A fetch is cut off, by ending its connection, if that same member confirms or cancels the job meanwhile, or if the disk can't be read. Nobody else's command affects it, and it works when the store is full.
 - A residue's number may have a plus sign or leading zeros, which make no difference.
 - Renderers are trusted. Any of them can act on a job whose id it knows, and a picture's bytes aren't checked.
 - Someone else's job gets `ERR missing`, like one that doesn't exist.

@@ -551,7 +551,7 @@ test "a latecomer who races the last confirmation gets the picture or a new job"
   })
 }
 
-test "a fetch that races the last confirmation gets the whole picture or none of it" {
+test "a fetch that races the last confirmation gets the whole picture, is refused or is cut off" {
   with_server(() => {
     id = request("ann", "5 m front 8x6")
     picture = List.filled_by(70_000, i => u8(i % 251))  // This takes two pieces.
@@ -559,13 +559,41 @@ test "a fetch that races the last confirmation gets the whole picture or none of
     expect send("ann's laptop", "MEMBER {token_of("ann")}") == "OK ann"
     (fetched, reply) = simulate(only: [], () => {
       tasks.all(
-        () => write_bytes("ann", "FETCH {id}\n", 5s).bytes(),
+        () => write_bytes("ann", "FETCH {id}\n", 5s),
         () => send("ann's laptop", "CONFIRM {id}"),
       )
     })
 
     expect reply == "OK"
-    expect fetched == "ERR missing\n" or fetched == concat(["OK 70000\n", picture])
+    whole = concat(["OK 70000\n", picture])
+    if fetched.is_closed() {
+      expect fetched.bytes().size < whole.size and whole.starts_with(fetched.bytes())
+    } else {
+      expect fetched.bytes() == "ERR missing\n" or fetched.bytes() == whole
+    }
+  })
+}
+
+test "only a member's own confirmation or cancellation cuts their fetch short" {
+  with_server(() => {
+    id = start_shared_job()
+    picture = List.filled_by(400_000, i => u8(i % 251))
+    whole = concat(["OK 400000\n", picture])
+    expect deliver("gpu1", id, picture) == "OK"
+    expect send("ann's laptop", "MEMBER {token_of("ann")}") == "OK ann"
+    var fetched = write_bytes_until("ann", "FETCH {id}\n", 0s, _ => true).bytes()
+    wait(1s)  // The server sends what the connection has room for, and waits.
+
+    leaver = each("bob", "ann's laptop")
+    expect send(leaver, "{each("CONFIRM", "CANCEL")} {id}") == "OK"
+    rest = write_bytes("ann", "", 5s)
+    fetched.extend(rest.bytes())
+    if leaver == "bob" {
+      expect fetched == whole and not rest.is_closed()
+    } else {
+      expect fetched.size < whole.size and whole.starts_with(fetched) and rest.is_closed()
+      expect has_picture("bob", id, picture)
+    }
   })
 }
 

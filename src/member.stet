@@ -1,12 +1,12 @@
 // Carries out a member's commands, and words their replies.
+import error
 import server/listener
 import server/rules
 import server/saved_state
 import server/store
 import ./job { Job, Member, Stage }
 import ./protocol { MemberCommand }
-import ./rejection { Rejection }
-import ./state { database, JobId, State }
+import ./state { database, JobId, piece_size, State }
 import ./waiting
 
 pub fn respond(edit connection: listener.Connection, member: Member, command: MemberCommand) {
@@ -73,46 +73,49 @@ fn wait_for_result(edit connection: listener.Connection, member: Member, wait: D
   }
 }
 
+// It holds one piece at a time, so it works when memory is full, and a slow reader costs little.
 fn send_picture(edit connection: listener.Connection, member: Member, id: JobId) {
-  // It sends the reply for this member's job, and nothing else.
-  claim never uses listener.Connection.send except [send_parts]
-  claim if succeeds { send_parts.calls.size == 1 }
-  claim before send_parts(_, sent) {
-    any fetch_reply(_, who, asked) returned reply {
-      who == member and asked == id and sent == reply
-    }
-  }
-
-  connection.reserve_memory(database.state().picture_size(member, id))
-
-  // One read gets all of it, so a confirmation from another connection can't cut it short.
-  parts = store.read_state(database.state(), state => fetch_reply(state, member, id))
-  send_parts(edit connection, parts)
-}
-
-// Returns the reply in parts, since joining them would copy the picture.
-fn fetch_reply(state: State, member: Member, id: JobId) -> List<List<u8>> fails Rejection {
-  claim succeeds == (state.request_of(member, id) is not none and state.announced_size(id) > 0)
-  claim every bytes: List<u8> {
-    if succeeds and state.has_picture(id, bytes) {
-      result.join("") == "OK " + signed_decimal(bytes.size) + "\n" + bytes
-    }
-  }
-
-  var parts = state.picture(member, id)
-  parts.insert(0, "OK {state.picture_size(member, id)}\n".into_bytes())
-  parts
-}
-
-fn send_parts(edit connection: listener.Connection, parts: [List<u8>]) {
-  // Each part is sent once, in order.
+  // It sends the size of this member's picture, then each of its pieces in order, and nothing else.
   claim before listener.Connection.send(_, sent) {
-    parts.get(listener.Connection.send.calls.size) == sent
+    if listener.Connection.send.calls.size == 0 {
+      any State.picture_size(_, who, asked) returned size {
+        who == member and asked == id and sent == "OK " + signed_decimal(size) + "\n"
+      }
+    } else {
+      read_piece(member, id, listener.Connection.send.calls.size - 1) returned sent
+    }
   }
 
-  claim if succeeds { listener.Connection.send.calls.size == parts.size }
+  claim if succeeds {
+    any State.picture_size(_, _, _) returned size {
+      listener.Connection.send.calls.size == 1 + size.ceil_div(piece_size)
+    }
+  }
 
-  for part in parts { connection.send(part) }
+  size = database.state().picture_size(member, id)
+  connection.send("OK {size}\n")
+  for number in 0..size.ceil_div(piece_size) {
+    invariant listener.Connection.send.calls.size == 1 + number
+    invariant State.picture_size returned size
+
+    connection.send(read_piece(member, id, number))
+  }
+}
+
+// The reply has begun, so a failure has to end the connection. An ERR would pass for the picture.
+// Holding one State for the whole fetch would let a slow reader hold up the store.
+fn read_piece(member: Member, id: JobId, number: Size) -> List<u8> fails listener.EndReason {
+  claim if succeeds {
+    any State.piece(_, who, asked, at) returned piece {
+      who == member and asked == id and at == number and result == piece
+    }
+  }
+
+  store.read_state(database.state(), state => state.piece(member, id, number)) catch e {
+    // A Rejection means that the member has since confirmed or canceled, on another connection.
+    if e is error.Error(failure) { Log.line("the store failed: {failure}") }
+    fail listener.EndReason.aborted
+  }
 }
 
 fn list_reply(state: State, member: Member) -> Text {

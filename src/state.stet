@@ -6,7 +6,7 @@ import ./job { Job, Member, PictureSize, Priority, Reason }
 import ./rejection { Rejection }
 
 const max_requests_per_member = 1_000
-const piece_size = 64 << 10
+pub const piece_size = 64 << 10
 
 // Later ids sort after earlier ones, and none is used twice.
 pub type JobId = Text
@@ -173,6 +173,10 @@ spec fn State.is_result_for(self, member: Member, id: JobId) -> Bool {
   @request_of(member, id) is not none and @jobs.row(id)?.stage is some(:finished(_))
 }
 
+spec fn State.can_fetch(self, member: Member, id: JobId) -> Bool {
+  @request_of(member, id) is not none and @jobs.row(id)?.stage is some(:finished(:ready(_)))
+}
+
 // The size that a job's picture is said to have, or 0 if it has no picture.
 pub spec fn State.announced_size(self, id: JobId) -> Int {
   if @jobs.row(id)?.stage is some(:finished(:ready(size))) { size } else { 0 }
@@ -238,6 +242,7 @@ pub fn State.has_results_for(self, member: Member) -> Bool {
 }
 
 pub fn State.picture_size(self, member: Member, id: JobId) -> PictureSize fails Rejection {
+  claim succeeds == @can_fetch(member, id)
   claim if @request_of(member, id) is none { fails Rejection.missing }
   claim if succeeds { result == @announced_size(id) }
 
@@ -248,29 +253,23 @@ pub fn State.picture_size(self, member: Member, id: JobId) -> PictureSize fails 
   }
 }
 
-// Returns the picture's pieces, in order.
-pub fn State.picture(self, member: Member, id: JobId) -> List<List<u8>> fails Rejection {
-  claim succeeds
-    == (@request_of(member, id) is not none and @jobs.row(id)?.stage is some(:finished(:ready(_))))
+// Returns a piece of the picture, counting from 0. Its number has to be within the picture.
+pub fn State.piece(self, member: Member, id: JobId, number: Size) -> List<u8> fails Rejection {
+  claim succeeds == @can_fetch(member, id)
   claim if @request_of(member, id) is none { fails Rejection.missing }
-  claim if succeeds and @has_whole_pictures() { result.join("").size == @announced_size(id) }
+  claim if succeeds and @has_whole_pictures() {
+    result.size == min(@announced_size(id) - number * piece_size, piece_size)
+  }
+
   claim every bytes: List<u8> {
-    if succeeds and @has_picture(id, bytes) { result.join("") == bytes }
-  }
-
-  size = @picture_size(member, id)
-  var pieces = List<List<u8>>()
-  for number in 0..size.ceil_div(piece_size) {
-    invariant if @has_whole_pictures() { pieces.join("").size == min(number * piece_size, size) }
-    invariant every bytes: List<u8> {
-      if @has_picture(id, bytes) { pieces.join("") == bytes[..min(number * piece_size, size)] }
+    if succeeds and @has_picture(id, bytes) and number * piece_size < bytes.size {
+      result == bytes[number * piece_size..min((number + 1) * piece_size, bytes.size)]
     }
-
-    piece = @pieces.get((id, number)) else panic("a picture has all its pieces")
-    pieces.push(piece.bytes)
   }
 
-  pieces
+  _ = @picture_size(member, id)
+  piece = @pieces.get((id, number)) else panic("a picture has all its pieces")
+  piece.bytes
 }
 
 // Returns the id of the job that makes this figure, which is `new_id` if there wasn't one.

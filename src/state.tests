@@ -8,6 +8,11 @@ fn State.ask(edit self, member: Member, priority: Priority, structure: Str) -> J
   @request(member, priority, figure_named(structure), structure)
 }
 
+fn State.picture(self, member: Member, id: JobId) -> List<u8> {
+  piece_count = @picture_size(member, id).ceil_div(piece_size)
+  List.filled_by(piece_count, number => @piece(member, id, number)).join("")
+}
+
 test "a shared job has the highest priority of those who are still waiting" {
   var state = State {}
   for (member, priority) in [("ann", 2), ("bob", 9), ("cy", 5)] {
@@ -55,7 +60,7 @@ test "a picture is removed with its last requester" {
   state.deliver("a", "png")
 
   state.confirm("ann", "a")
-  expect state.picture("bob", "a").join("") == "png"
+  expect state.picture("bob", "a") == "png"
 
   if each(true, false) { state.confirm("bob", "a") } else { state.withdraw("bob", "a") }
   expect state.jobs.size() == 0 and state.pieces.size() == 0
@@ -68,7 +73,7 @@ test "a picture of any size reads back whole" {
   for id in ["a", "ab"] { _ = state.ask("ann", 1, id) }
   state.deliver("a", picture)
   state.deliver("ab", "another")
-  expect state.picture("ann", "a").join("") == picture
+  expect state.picture("ann", "a") == picture
 }
 
 // Lookups run on the core that all clients share, for up to 1,000 jobs at a time. These colors take
@@ -92,7 +97,7 @@ test "no lookup copies a figure's colors" {
     expect state.job_of("bob", id) fails :missing
     expect state.inbox_of("ann").is_empty() != state.has_results_for("ann")
     expect (state.next_in_queue() == id) == (stage == "queued")
-    if stage == "ready" { expect state.picture("ann", id).join("") == "png" }
+    if stage == "ready" { expect state.picture("ann", id) == "png" }
   })
 }
 
@@ -266,7 +271,7 @@ fn expect_same_view(state: State, model: Model, person: Person) {
 
   for request in own {
     if model.jobs[request.job].status is :ready {
-      expect state.picture(person.name, id_of(request.job)).join("") == "picture {request.job}"
+      expect state.picture(person.name, id_of(request.job)) == "picture {request.job}"
     }
   }
 }
