@@ -55,8 +55,10 @@ def make_room_in_full_store():
     bob.ask("REQUEST 5 another front 8x6")
 
 
-def deliver_to_first_member(picture):
-    job = Client("MEMBER", MEMBERS[0]).ask(f"REQUEST 5 kept front 8x6 {' '.join(gradient())}")
+def keep_largest_picture(structure, picture, names):
+    """Returns the id of a finished job that these members share."""
+    request = f"REQUEST 5 {structure} front 8x6 {' '.join(gradient())}"
+    [job] = {Client("MEMBER", name).ask(request) for name in names}
     Client("RENDERER", "gpu").ask(f"DELIVER {job} {len(picture)}", picture)
     return job
 
@@ -84,12 +86,16 @@ def serve_others_beside_slow_readers(job, picture):
         assert reader.input.read(len(replies[command])) == replies[command], command
 
 
-def collect_from_full_store(job, picture):
-    """Collecting pictures is how members make room, so it mustn't need any."""
-    member = Client("MEMBER", MEMBERS[0])
-    fill_memory([Client("MEMBER", name) for name in MEMBERS[2:]])
-    assert member.fetch(job) == picture
-    member.ask(f"CONFIRM {job}")
+def collect_from_full_store(jobs, picture):
+    """Collecting pictures and giving them up is how members make room, so it mustn't need any."""
+    members = [Client("MEMBER", name) for name in MEMBERS[1:3]]
+    fillers = [Client("MEMBER", name) for name in MEMBERS[3:]]
+    for command, job in jobs.items():
+        for member in members:  # The first leaves a shared job, and the second removes it.
+            fill_memory(fillers)
+            assert member.fetch(job) == picture
+            member.ask(f"{command} {job}")
+            assert member.send(f"FETCH {job}") == "ERR missing"
 
 
 def main():
@@ -99,11 +105,15 @@ def main():
     # Saving the largest picture takes more memory than the next server has.
     picture = random.randbytes(MAX_PICTURE_SIZE)
     with Server("--data", "kept"):
-        job = deliver_to_first_member(picture)
+        job = keep_largest_picture("kept", picture, MEMBERS[:1])
+        shared = {
+            command: keep_largest_picture(command, picture, MEMBERS[1:3])
+            for command in ["CANCEL", "CONFIRM"]
+        }
 
     with Server("--data", "kept", STET_MEMORY="128M"):
         serve_others_beside_slow_readers(job, picture)
-        collect_from_full_store(job, picture)
+        collect_from_full_store(shared, picture)
 
 
 if __name__ == "__main__":
