@@ -10,6 +10,7 @@ import server/listener
 import server/saved_state
 import server/saved_state_disk
 import ./access { Roster }
+import ./member
 import ./renderer
 import ./state { database }
 import ./talk
@@ -30,7 +31,9 @@ fn serve(address: net.Address, roster: Roster, lease: Duration) {
     port => Console.line("listening on {address.line_with_port(port)}"),
     connection => talk.handle_connection(edit connection, roster, lease),
     talk.send_goodbye,
-    background: renderer.requeue_abandoned_jobs,
+    background: () => {
+      _ = tasks.all(renderer.requeue_abandoned_jobs, member.remove_leftover_pictures)
+    },
   )
   if not has_listened { tasks.quit(1) }
 }

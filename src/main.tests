@@ -4,6 +4,7 @@ import server/scenarios {
   checkpoint, close, move_clock, power_loss, send_sigterm, set_disk_fault, start, wait, write_bytes,
   write_bytes_until,
 }
+import server/scenarios_disk { disk_store_rows }
 
 with scenarios
 
@@ -663,6 +664,28 @@ test "whatever fails, one member's confirmation leaves the other's picture" {
 
     if reply == "OK" { expect send("ann", "INBOX") == "OK 0" }
     expect has_picture("bob", id, "png")
+  })
+}
+
+test "a large picture is all removed in the end, even if the disk is full or the power fails" {
+  with_server(() => {
+    id = request("ann", "5 m front 8x6")
+    expect deliver("gpu1", id, List.filled(40 << 16, u8(0))) == "OK"  // This takes three removals.
+    if each(true, false) {
+      use_up_disk_space()
+      expect send("bob", "REQUEST 5 another front 8x6") == "ERR busy"
+      expect send("ann", "CONFIRM {id}") == "OK"
+    } else {
+      set_disk_fault(:slow(1s))
+      expect send("ann", "CONFIRM {id}") == "OK"
+      expect not disk_store_rows("leftovers").is_empty()
+      power_loss()
+      set_disk_fault(:ok)
+      start([])
+    }
+
+    wait(5s)
+    for table in ["jobs", "pieces", "leftovers"] { expect disk_store_rows(table).is_empty() }
   })
 }
 

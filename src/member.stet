@@ -1,5 +1,6 @@
 // Carries out a member's commands, and words their replies.
 import error
+import server/jobs
 import server/listener
 import server/rules
 import server/saved_state
@@ -62,6 +63,18 @@ pub fn respond(edit connection: listener.Connection, member: Member, command: Me
   }
 
   connection.send("{reply}\n")
+}
+
+// Runs until the server stops, and finishes removing the large pictures that everyone has left.
+pub fn remove_leftover_pictures() {
+  jobs.when_due(
+    database,
+    state => state.leftover_times(),
+    (state, tx, id) => {
+      tx.allow_when_full()
+      state.remove_some_pieces(id)
+    },
+  )
 }
 
 fn wait_for_result(edit connection: listener.Connection, member: Member, wait: Duration) {

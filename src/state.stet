@@ -7,6 +7,7 @@ import ./rejection { Rejection }
 
 const max_requests_per_member = 1_000
 pub const piece_size = 64 << 10
+const pieces_per_removal = 16
 
 // Later ids sort after earlier ones, and none is used twice.
 pub type JobId = Text
@@ -57,9 +58,19 @@ fn add_requesters(edit index: store.Index<Member>, job: Job) {
 // A picture is saved in pieces, because a row of many megabytes would hold up other clients.
 data Piece { bytes: List<u8> }
 
+// Marks a picture whose job has gone, while some of its pieces may remain. A change holds all the
+// rows that it removes, so removing a large picture at once would fail when memory is full.
+data Leftover { due: Moment }
+data LeftoverIndexes { due: store.Due }
+
+LeftoverIndexes is store.Indexes<JobId, Leftover> {
+  fn add_keys(edit self, _id: JobId, leftover: Leftover) { @due.add(leftover.due) }
+}
+
 pub type State {
   jobs: store.Table<JobId, Job, store.InMemory, JobIndexes> = store.Table(),
   pieces: store.Table<(JobId, Int), Piece, store.OnDisk> = store.Table(),
+  leftovers: store.Table<JobId, Leftover, store.InMemory, LeftoverIndexes> = store.Table(),
 }
 
 pub State is store.Tables
@@ -192,16 +203,23 @@ pub spec fn State.has_picture(self, id: JobId, bytes: [u8]) -> Bool {
   }
 }
 
-// Whether each job's pieces are just enough for its announced size, with none missing or left over.
+// Whether each job's pieces are just enough for its announced size, with none missing or extra, and
+// any pieces that have no job are marked for removal.
 pub spec fn State.has_whole_pictures(self) -> Bool {
   every id: JobId, number: Int {
     left = @announced_size(id) - number * piece_size
-    if number >= 0 and left > 0 {
+    if @leftovers.row(id) is not none {
+      @jobs.row(id) is none
+    } else if number >= 0 and left > 0 {
       @pieces.row((id, number))?.bytes.size == min(left, piece_size)
     } else {
       @pieces.row((id, number)) is none
     }
   }
+}
+
+spec fn State.is_gone_or_marked(self, id: JobId) -> Bool {
+  @leftovers.row(id) is not none or every number: Int { @pieces.row((id, number)) is none }
 }
 
 pub proof fn new_state_has_whole_pictures() { claim State {}.has_whole_pictures() }
@@ -304,6 +322,7 @@ pub fn State.request(
 
   (id, shared) = @job_for(figure) else {
     @check_quota(member)
+    if @leftovers.has(new_id) { panic("no id is used twice") }
     @jobs.insert(new_id, Job(figure, member, priority))
     return new_id
   }
@@ -334,19 +353,34 @@ pub fn State.withdraw(edit self, member: Member, id: JobId) fails Rejection {
   claim @has_same_progress(old self)
   claim @has_same_jobs_except(old self, id)
 
-  // A picture doesn't outlast its job.
-  claim if succeeds and @jobs.row(id) is none {
-    every number: Int { @pieces.row((id, number)) is none }
-  }
+  // A picture goes with its job, or is marked to follow it.
+  claim if succeeds and @jobs.row(id) is none { @is_gone_or_marked(id) }
 
   match @job_of(member, id).without(member) {
     some(job) => @jobs.put(id, job)
     none => {
       @jobs.remove(id)
-      _ = @pieces.remove_range(:under(id))
+      @remove_some_pieces(id)
     }
   }
 }
+
+// Removes the next few pieces of a picture whose job has gone.
+pub fn State.remove_some_pieces(edit self, id: JobId) {
+  require not @jobs.has(id)
+
+  claim @is_gone_or_marked(id)
+  claim @has_same_jobs_except(old self, id) and @jobs.row(id) is none
+
+  removed = @pieces.remove_range(:under(id), limit: pieces_per_removal)
+  if removed.size < pieces_per_removal { return @leftovers.remove(id) }
+
+  // The rest is due at once, but `jobs.when_due` needs each step to change the time.
+  due = @leftovers.get(id)?.due else Moment.epoch()
+  @leftovers.put(id, Leftover { due: due + 1ms })
+}
+
+pub fn State.leftover_times(self) -> store.Times<JobId> { @leftovers.times(it => it.due) }
 
 pub fn State.confirm(edit self, member: Member, id: JobId) fails Rejection {
   spec is_finished = (old self).jobs.row(id)?.stage is some(:finished(_))

@@ -66,6 +66,23 @@ test "a picture is removed with its last requester" {
   expect state.jobs.size() == 0 and state.pieces.size() == 0
 }
 
+test "a large picture is removed a few pieces at a time, and no other is touched" {
+  piece_count = each(15, 16, 17, 32, 33)
+  var state = State {}
+  for id in ["a", "ab"] { _ = state.ask("ann", 1, id) }
+  state.deliver("a", List.filled(piece_count * piece_size, u8(0)))
+  state.deliver("ab", "another")
+
+  state.confirm("ann", "a")
+  for step in 1..=piece_count / 16 {
+    expect state.pieces.size() == 1 + piece_count - 16 * step and state.leftovers.has("a")
+    state.remove_some_pieces("a")
+  }
+
+  expect state.pieces.size() == 1 and state.leftovers.size() == 0
+  expect state.picture("ann", "ab") == "another"
+}
+
 test "a picture of any size reads back whole" {
   size = each(1, piece_size - 1, piece_size, piece_size + 1, 3 * piece_size)
   picture = List.filled_by(size, i => u8(i % 251))
