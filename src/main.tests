@@ -225,6 +225,16 @@ test "a lease goes on running while the server is down" {
   })
 }
 
+test "a dead renderer's job is requeued after a clock that was a year fast is put right" {
+  with_server(() => {
+    move_clock(365 * 24h)
+    id = start_shared_job()
+    move_clock(-365 * 24h)
+    wait(5m)
+    expect send("gpu2", "TAKE") == "OK {id} 2 60 m front 8x6"
+  })
+}
+
 test "a lease ends on time, whoever joins or leaves the job" {
   with_server(() => {
     id = start_shared_job()
