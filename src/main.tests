@@ -235,6 +235,32 @@ test "a dead renderer's job is requeued after a clock that was a year fast is pu
   })
 }
 
+test "however the clock is set, every silent renderer's job is soon back in the queue" {
+  with_server(() => {
+    taken = start_shared_job()
+    renewed = request("ann", "5 n front 8x6")
+    _ = send("gpu1", "TAKE")
+    wait(20s)
+    expect send("gpu1", "RENEW {renewed} 1") == "OK 60"
+
+    is_down = each(false, true)
+    if is_down { power_loss() }
+    step = each(24h, -50s, -2m, -3_650 * 24h)
+    move_clock(step)
+    if is_down {
+      start([])
+      reconnect_everyone()
+    }
+
+    // Setting it back never ends a lease early.
+    wait(35s)
+    if step < 0s { expect send("gpu2", "TAKE") == "NONE" }
+
+    wait(95s)  // That's a lease in all, and the 70 seconds that NOTES.md allows.
+    for id in [taken, renewed] { expect send("gpu2", "TAKE").starts_with("OK {id} 2 ") }
+  })
+}
+
 test "a lease ends on time, whoever joins or leaves the job" {
   with_server(() => {
     id = start_shared_job()
