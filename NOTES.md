@@ -22,7 +22,7 @@
 - A job is dropped when its last requester leaves, even during its render. A later request starts a new job.
 - The first picture to be delivered counts, even if its renderer's lease has ended. Only the latest attempt can renew or fail a job, which it can do late if nobody has taken the job since.
 - A job whose renderers keep dying is retried until its requesters cancel it.
-- A lease outlasts its connection and a restart, and goes on running while the server is down.
+- A lease outlasts its connection and a restart, and goes on running while the server is down. It follows the machine's clock, so setting that forward ends it early. If the clock is set back or `--lease` is lowered, it ends at most one lease and 70 seconds later.
 - When the store is full, a command that adds data gets `ERR busy`. `CANCEL`, `CONFIRM` and `RENEW` still work while its reserve lasts, and a job whose lease ends still goes back in the queue.
 - A fetch is cut off, by ending its connection, if that same member confirms or cancels the job meanwhile, or if the disk can't be read. Nobody else's command affects it, and it works when the store is full.
 - A residue's number may have a plus sign or leading zeros, which make no difference.

@@ -69,6 +69,10 @@ fn Job.check_is_current(self, attempt: Int) fails Rejection {
   if @attempt == 0 or attempt != @attempt { fail Rejection.stale }
 }
 
+pub fn Job.shorten_lease(edit self, latest_end: Moment) {
+  if @stage is :rendering(end) and end > latest_end { @stage = :rendering(latest_end) }
+}
+
 pub fn Job.requeue(edit self) {
   require @stage is :rendering(_)
 

@@ -32,7 +32,11 @@ fn serve(address: net.Address, roster: Roster, lease: Duration) {
     connection => talk.handle_connection(edit connection, roster, lease),
     talk.send_goodbye,
     background: () => {
-      _ = tasks.all(renderer.requeue_abandoned_jobs, member.remove_leftover_pictures)
+      _ = tasks.all(
+        renderer.requeue_abandoned_jobs,
+        () => renderer.shorten_overlong_leases(lease),
+        member.remove_leftover_pictures,
+      )
     },
   )
   if not has_listened { tasks.quit(1) }

@@ -1,4 +1,5 @@
 // Carries out a renderer's commands, and words their replies.
+import tasks
 import server/jobs
 import server/listener
 import server/rules
@@ -6,6 +7,8 @@ import server/saved_state
 import ./protocol { RendererCommand }
 import ./state { database, State }
 import ./waiting
+
+const clock_check_interval = 10s
 
 pub fn respond(edit connection: listener.Connection, command: RendererCommand, lease: Duration) {
   claim before State.renew(_, id, attempt, _) { command == :renew(id, attempt) }
@@ -74,4 +77,19 @@ pub fn requeue_abandoned_jobs() {
       state.requeue(id)
     },
   )
+}
+
+// Runs until the server stops. A lease is saved as a date, so if the clock were set back, a dead
+// renderer would otherwise keep its job for that much longer.
+pub fn shorten_overlong_leases(lease: Duration) {
+  while tasks.sleep(clock_check_interval) is :woke {
+    for id in database.state().leases_past(Clock.now() + lease) {
+      database.change(rules.no_caller(), (state, tx) => {
+        tx.allow_when_full()
+        state.shorten_lease(id, tx.now + lease)
+      }) catch failure {
+        Log.line("the store failed: {failure}")
+      }
+    }
+  }
 }

@@ -491,6 +491,23 @@ pub fn State.is_due_at(self, id: JobId, time: Moment) -> Bool {
   @jobs.all_with_key(it => it.lease_end.index, time).keys().has(id)
 }
 
+pub fn State.leases_past(self, time: Moment) -> List<JobId> {
+  @jobs.all_by(it => it.lease_end.index).after(time).keys()
+}
+
+// Brings the job's lease forward to `latest_end`, if it still has one that ends after that.
+pub fn State.shorten_lease(edit self, id: JobId, latest_end: Moment) {
+  claim @has_same_requests(old self)
+  claim @has_same_jobs_except(old self, id)
+  claim @jobs.row(id)?.attempt == (old self).jobs.row(id)?.attempt
+  claim @jobs.row(id)?.stage == match (old self).jobs.row(id)?.stage {
+    some(:rendering(end)) => some(:rendering(min(end, latest_end)))
+    other => other
+  }
+
+  _ = @jobs.update(id, job => job.shorten_lease(latest_end))
+}
+
 pub fn State.requeue(edit self, id: JobId) {
   claim @has_same_requests(old self)
   claim @has_same_jobs_except(old self, id)
