@@ -27,6 +27,7 @@ pub fn respond(edit connection: listener.Connection, member: Member, command: Me
   claim before State.job_of(_, who, _) { who == member }
   claim before State.jobs_of(_, who) { who == member }
   claim before State.inbox_of(_, who) { who == member }
+  claim before State.has_results_for(_, who) { who == member }
   claim before send_picture(_, who, id) { who == member and command == :fetch(id) }
 
   reply: Text = match command {

@@ -51,6 +51,9 @@ fn sign_in(socket: net.Conn, line: [u8], roster: Roster) -> (Role, Text) {
 }
 
 fn serve_member(edit connection: listener.Connection, name: Member) {
+  // The command that runs is the one that was just read.
+  claim before member.respond(_, _, command) { last read_member_command returned command }
+
   loop {
     command = read_member_command(edit connection) catch Rejection(reason) {
       refuse(edit connection, reason)
@@ -67,6 +70,12 @@ fn serve_member(edit connection: listener.Connection, name: Member) {
 // Other clients are served meanwhile, since the largest request takes tens of milliseconds to
 // parse.
 fn read_member_command(edit connection: listener.Connection) -> protocol.MemberCommand {
+  claim if succeeds {
+    any listener.Connection.read_line(_, _) returned line {
+      protocol.parse_member_command(line) returned result
+    }
+  }
+
   line = next_line(edit connection)
   cores.compute(() => protocol.parse_member_command(line)) else fail Rejection.busy
 }
