@@ -1,11 +1,13 @@
 #!/usr/bin/env python3
-"""Runs the built server with its memory full."""
+"""Runs the built server with its memory full, and with no room for another connection."""
 import itertools
 import random
+import socket
 
-from harness import MAX_PICTURE_SIZE, MEMBERS, Client, Server, gradient
+from harness import MAX_PICTURE_SIZE, MEMBERS, PORT, Client, Server, gradient, token_of
 
 FILLER_NUMBERS = itertools.count()
+CROWD_SIZE = 200  # A server with 64 MB has room for at most 128 connections.
 
 
 def fill_memory(fillers):
@@ -98,7 +100,37 @@ def collect_from_full_store(jobs, picture):
             assert member.send(f"FETCH {job}") == "ERR missing"
 
 
+def connect_and_send(text):
+    connection = socket.create_connection(("127.0.0.1", PORT), timeout=60)
+    connection.sendall(text.encode())
+    return connection
+
+
+def sign_in_among_strangers():
+    """Connections that never sign in can't keep anyone out, or put anyone out."""
+    member = Client("MEMBER", MEMBERS[0])
+    strangers = [connect_and_send("MEMBER ") for _ in range(CROWD_SIZE)]
+    assert Client("RENDERER", "gpu").send("TAKE") == "NONE"
+    assert member.listing("LIST") == []
+    for stranger in strangers:
+        stranger.close()
+
+
+def turn_newcomer_away():
+    """Those who have signed in keep their places."""
+    renderer, crowd, reply = Client("RENDERER", "gpu"), [], b"OK"
+    while reply.startswith(b"OK") and len(crowd) < CROWD_SIZE:
+        crowd.append(connect_and_send(f"MEMBER {token_of(MEMBERS[0])}\n"))
+        reply = crowd[-1].recv(100)
+    assert reply == b"ERR busy\n", reply
+    assert renderer.send("TAKE") == "NONE"
+
+
 def main():
+    with Server("--data", "crowded", STET_MEMORY="64M"):
+        sign_in_among_strangers()
+        turn_newcomer_away()
+
     with Server("--data", "small", STET_MEMORY="64M"):
         make_room_in_full_store()
 
