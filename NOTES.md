@@ -5,6 +5,8 @@
 - **What is a view?** It's taken as a word that the renderers understand. Two views are the same only if they're spelled the same, since a missed merge costs a render and a wrong one gives somebody the wrong picture.
 - **Can a structure change under its name?** It's assumed not to. A request for a picture that's still kept gets that picture, so a revised model needs a new name.
 - **What about the requests of somebody who has left the lab?** They never expire, since the spec keeps a result until all have confirmed or withdrawn. To clear them, give that name a new token and cancel them.
+- **Should one member be limited in what they take up?** Only their number of requests is, since members are trusted. But 1,000 of the largest figures take about 270 MB, and once memory is full nobody can add a request, nor a renderer a large picture, until somebody cancels. One member can also hold every connection, which keeps renderers out. The alternative is a quota of ranges and of connections for each member.
+- **May members learn about each other's requests?** They can. Whoever joins a job sees its priority and stage, and its id shows when it was first asked for. The alternative is to give each request an id of its own, though a picture that's ready at once would still tell.
 
 ## What must always hold
 1. I get the picture that I asked for. My request shares a job only with requests that give every residue the same color, and have the same structure, view and size.
@@ -28,4 +30,6 @@
 - A residue's number may have a plus sign or leading zeros, which make no difference.
 - Renderers are trusted. Any of them can act on a job whose id it knows, and a picture's bytes aren't checked.
 - Someone else's job gets `ERR missing`, like one that doesn't exist.
+- A client that closes its sending side during a wait in `TAKE` or `INBOX` is taken to have hung up, and gets no reply.
+- Wrong tokens are only throttled from public addresses, and a token under 16 bytes only gets a warning in the log. So tokens have to be random.
 - A connection is closed after a minute of silence before sign-in or inside a command, and after an hour between commands. A wait in `TAKE` or `INBOX` doesn't count as silence.
