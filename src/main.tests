@@ -4,7 +4,6 @@ import server/scenarios {
   checkpoint, close, move_clock, power_loss, send_sigterm, set_disk_fault, start, wait, write_bytes,
   write_bytes_until,
 }
-import server/scenarios_disk { disk_store_rows }
 
 with scenarios
 
@@ -706,22 +705,25 @@ test "whatever fails, one member's confirmation leaves the other's picture" {
 test "a large picture is all removed in the end, even if the disk is full or the power fails" {
   with_server(() => {
     id = request("ann", "5 m front 8x6")
-    expect deliver("gpu1", id, List.filled(40 << 16, u8(0))) == "OK"  // This takes three removals.
+
+    // This takes three removals.
+    picture = concat([List.filled(40 * 65_536, u8(0)), "the last piece"])  // three removals
+    expect deliver("gpu1", id, picture) == "OK"
+    expect scenarios.count_files_containing("the last piece") > 0
     if each(true, false) {
       use_up_disk_space()
       expect send("bob", "REQUEST 5 another front 8x6") == "ERR busy"
       expect send("ann", "CONFIRM {id}") == "OK"
     } else {
-      set_disk_fault(:slow(1s))
+      set_disk_fault(:slow(1s))  // The power fails before the second removal is saved.
       expect send("ann", "CONFIRM {id}") == "OK"
-      expect not disk_store_rows("leftovers").is_empty()
       power_loss()
       set_disk_fault(:ok)
       start([])
     }
 
-    wait(5s)
-    for table in ["jobs", "pieces", "leftovers"] { expect disk_store_rows(table).is_empty() }
+    wait(48h)  // The store erases removed rows from its files within a day.
+    expect scenarios.count_files_containing("the last piece") == 0
   })
 }
 
