@@ -10,6 +10,7 @@ import server/listener
 import server/saved_state
 import server/saved_state_disk
 import ./access { Roster }
+import ./fetches { Fetches, Holds }
 import ./member
 import ./renderer
 import ./state { database }
@@ -47,7 +48,7 @@ fn main() {
   options = cli.read<Options>("figure-queue")
   roster = Roster.from_env()
   folder: Path = options.data?.path() else "data"
-  with saved_state.Store = saved_state_disk.open_in(database, folder) {
+  with saved_state.Store = saved_state_disk.open_in(database, folder), Fetches = Holds() {
     database.upkeep().run(() => serve(options.listen, roster, Duration.from_seconds(options.lease)))
   }
 }

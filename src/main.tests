@@ -587,7 +587,7 @@ test "a latecomer who races the last confirmation gets the picture or a new job"
   })
 }
 
-test "a fetch that races the last confirmation gets the whole picture, is refused or is cut off" {
+test "a fetch that races the last confirmation gets the whole picture or is refused" {
   with_server(() => {
     id = request("ann", "5 m front 8x6")
     picture = List.filled_by(70_000, i => u8(i % 251))  // This takes two pieces.
@@ -601,35 +601,82 @@ test "a fetch that races the last confirmation gets the whole picture, is refuse
     })
 
     expect reply == "OK"
-    whole = concat(["OK 70000\n", picture])
-    if fetched.is_closed() {
-      expect fetched.bytes().size < whole.size and whole.starts_with(fetched.bytes())
-    } else {
-      expect fetched.bytes() == "ERR missing\n" or fetched.bytes() == whole
-    }
+    expect not fetched.is_closed()
+    expect fetched.bytes() == "ERR missing\n" or fetched.bytes() == concat(["OK 70000\n", picture])
   })
 }
 
-test "only a member's own confirmation or cancellation cuts their fetch short" {
+// Returns the start of the reply. The server sends what the connection has room for, and waits.
+fn begin_fetch(connection: Str, id: Str) -> List<u8> {
+  start = write_bytes_until(connection, "FETCH {id}\n", 0s, _ => true).bytes()
+  wait(1s)
+  start
+}
+
+// Returns all that arrives on a connection, which has to stay open.
+fn rest_of_fetch(connection: Str) -> List<u8> {
+  rest = write_bytes(connection, "", 5s)
+  expect not rest.is_closed()
+  rest.bytes()
+}
+
+fn marked_picture() -> List<u8> {
+  concat([List.filled_by(400_000, i => u8(i % 251)), "the last piece"])
+}
+
+fn expect_picture_to_leave_disk() {
+  wait(48h)  // The store erases removed rows from its files within a day.
+  expect scenarios.count_files_containing("the last piece") == 0
+}
+
+test "a fetch that has begun sends the whole picture, whoever confirms or cancels" {
   with_server(() => {
     id = start_shared_job()
-    picture = List.filled_by(400_000, i => u8(i % 251))
-    whole = concat(["OK 400000\n", picture])
+    picture = marked_picture()
     expect deliver("gpu1", id, picture) == "OK"
     expect send("ann's laptop", "MEMBER {token_of("ann")}") == "OK ann"
-    var fetched = write_bytes_until("ann", "FETCH {id}\n", 0s, _ => true).bytes()
-    wait(1s)  // The server sends what the connection has room for, and waits.
+    start = begin_fetch("ann", id)
 
-    leaver = each("bob", "ann's laptop")
-    expect send(leaver, "{each("CONFIRM", "CANCEL")} {id}") == "OK"
-    rest = write_bytes("ann", "", 5s)
-    fetched.extend(rest.bytes())
-    if leaver == "bob" {
-      expect fetched == whole and not rest.is_closed()
-    } else {
-      expect fetched.size < whole.size and whole.starts_with(fetched) and rest.is_closed()
-      expect has_picture("bob", id, picture)
+    leavers: List<Text> = each(["bob"], ["ann's laptop"], ["bob", "ann's laptop"])
+    command = each("CONFIRM", "CANCEL")
+    for leaver in leavers {
+      expect send(leaver, "{command} {id}") == "OK"
+      expect send(leaver, "LIST") == "OK 0"
+      expect send(leaver, "FETCH {id}") == "ERR missing"
     }
+
+    wait(30s)
+    expect start + rest_of_fetch("ann") == concat(["OK {picture.size}\n", picture])
+    if not leavers.has("bob") { expect has_picture("bob", id, picture) }
+  })
+}
+
+test "a picture that everyone has left stays until its last fetch ends, however that ends" {
+  with_server(() => {
+    id = start_shared_job()
+    picture = marked_picture()
+    whole = concat(["OK {picture.size}\n", picture])
+    expect deliver("gpu1", id, picture) == "OK"
+    starts = ["ann", "bob"].map(name => begin_fetch(name, id))
+    for name in ["ann", "bob"] {
+      expect send("{name}'s laptop", "MEMBER {token_of(name)}") == "OK {name}"
+      expect send("{name}'s laptop", "CONFIRM {id}") == "OK"
+    }
+
+    // The job has gone, so asking again starts another.
+    expect request("cy", "5 m front 8x6") != id
+    expect starts[0] + rest_of_fetch("ann") == whole
+    wait(10s)
+    expect scenarios.count_files_containing("the last piece") > 0
+
+    match each("reads on", "hangs up", "stalls", "power fails") {
+      "reads on" => expect starts[1] + rest_of_fetch("bob") == whole
+      "hangs up" => close("bob")
+      "power fails" => cut_power_and_restart()
+      else => {}
+    }
+
+    expect_picture_to_leave_disk()
   })
 }
 
@@ -638,9 +685,7 @@ test "a member who hangs up partway through a fetch keeps the picture" {
     id = request("ann", "5 m front 8x6")
     picture = List.filled_by(300_000, i => u8(i % 251))
     expect deliver("gpu1", id, picture) == "OK"
-    part = write_bytes_until("ann", "FETCH {id}\n", 0s, _ => true).bytes()
-    expect part.size < picture.size
-    wait(1s)  // The server sends what the connection has room for, and waits.
+    expect begin_fetch("ann", id).size < picture.size
     close("ann")
     wait(1s)
 
@@ -715,15 +760,15 @@ test "a large picture is all removed in the end, even if the disk is full or the
       expect send("bob", "REQUEST 5 another front 8x6") == "ERR busy"
       expect send("ann", "CONFIRM {id}") == "OK"
     } else {
-      set_disk_fault(:slow(1s))  // The power fails before the second removal is saved.
+      set_disk_fault(:slow(1s))
       expect send("ann", "CONFIRM {id}") == "OK"
+      wait(each(0s, 2s, 4s))  // The power fails before or between the removals.
       power_loss()
       set_disk_fault(:ok)
       start([])
     }
 
-    wait(48h)  // The store erases removed rows from its files within a day.
-    expect scenarios.count_files_containing("the last piece") == 0
+    expect_picture_to_leave_disk()
   })
 }
 

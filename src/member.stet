@@ -1,14 +1,16 @@
 // Carries out a member's commands, and words their replies.
-import error
-import server/jobs
+import tasks
 import server/listener
 import server/rules
 import server/saved_state
 import server/store
+import ./fetches { Fetches }
 import ./job { Job, Member, Stage }
 import ./protocol { MemberCommand }
 import ./state { database, JobId, piece_size, State }
 import ./waiting
+
+const removal_interval = 1s
 
 pub fn respond(edit connection: listener.Connection, member: Member, command: MemberCommand) {
   // Each change is the one that was asked for, and is made for this member.
@@ -66,16 +68,34 @@ pub fn respond(edit connection: listener.Connection, member: Member, command: Me
   connection.send("{reply}\n")
 }
 
-// Runs until the server stops, and finishes removing the large pictures that everyone has left.
+// Runs until the server stops, and removes the pictures that everyone has left. One that's still
+// being fetched, or can't be removed just now, waits for a later round.
 pub fn remove_leftover_pictures() {
-  jobs.when_due(
-    database,
-    state => state.leftover_times(),
-    (state, tx, id) => {
+  while tasks.sleep(removal_interval) is :woke {
+    tasks.isolated(() => {
+      news = database.watch(state => not state.leftover_ids().is_empty())
+      _ = news.key.wait_until(forever, () => news.is_due())
+      ids = database.state().leftover_ids()
+      for id in ids {
+        remove_unless_held(id) catch failure { Log.line("the store failed: {failure}") }
+      }
+    }) catch failure {
+      Log.line("couldn't remove pictures: {failure}")
+    }
+  }
+}
+
+// The job's removal has been saved, so no fetch of its picture can begin after this check.
+fn remove_unless_held(id: JobId) {
+  claim before State.remove_some_pieces(_, removed) { Fetches.is_held(removed) returned false }
+
+  if Fetches.is_held(id) { return }
+  while database.state().is_leftover(id) {
+    database.change(rules.no_caller(), (state, tx) => {
       tx.allow_when_full()
       state.remove_some_pieces(id)
-    },
-  )
+    })
+  }
 }
 
 fn wait_for_result(edit connection: listener.Connection, member: Member, wait: Duration) {
@@ -96,7 +116,7 @@ fn send_picture(edit connection: listener.Connection, member: Member, id: JobId)
         who == member and asked == id and sent == "OK " + signed_decimal(size) + "\n"
       }
     } else {
-      read_piece(member, id, listener.Connection.send.calls.size - 1) returned sent
+      read_piece(id, listener.Connection.send.calls.size - 1) returned sent
     }
   }
 
@@ -106,28 +126,32 @@ fn send_picture(edit connection: listener.Connection, member: Member, id: JobId)
     }
   }
 
+  // The picture is held from before it's looked up until its last piece has been read.
+  claim before State.picture_size(_, _, _) { Fetches.hold(id) called }
+  claim before read_piece(_, _) { Fetches.release never called }
+
+  _hold = Fetches.hold(id)
   size = database.state().picture_size(member, id)
   connection.send("OK {size}\n")
   for number in 0..size.ceil_div(piece_size) {
     invariant listener.Connection.send.calls.size == 1 + number
     invariant State.picture_size returned size
 
-    connection.send(read_piece(member, id, number))
+    connection.send(read_piece(id, number))
   }
 }
 
 // The reply has begun, so a failure has to end the connection. An ERR would pass for the picture.
 // Holding one State for the whole fetch would let a slow reader hold up the store.
-fn read_piece(member: Member, id: JobId, number: Size) -> List<u8> fails listener.EndReason {
+fn read_piece(id: JobId, number: Size) -> List<u8> fails listener.EndReason {
   claim if succeeds {
-    any State.piece(_, who, asked, at) returned piece {
-      who == member and asked == id and at == number and result == piece
+    any State.piece(_, asked, at) returned piece {
+      asked == id and at == number and result == piece
     }
   }
 
-  store.read_state(database.state(), state => state.piece(member, id, number)) catch e {
-    // A Rejection means that the member has since confirmed or canceled, on another connection.
-    if e is error.Error(failure) { Log.line("the store failed: {failure}") }
+  store.read_state(database.state(), state => state.piece(id, number)) catch failure {
+    Log.line("the store failed: {failure}")
     fail listener.EndReason.aborted
   }
 }

@@ -58,19 +58,14 @@ fn add_requesters(edit index: store.Index<Member>, job: Job) {
 // A picture is saved in pieces, because a row of many megabytes would hold up other clients.
 data Piece { bytes: List<u8> }
 
-// Marks a picture whose job has gone, while some of its pieces may remain. A change holds all the
-// rows that it removes, so removing a large picture at once would fail when memory is full.
+// Marks a picture whose job has gone, while some of its pieces may remain. They're removed later,
+// since a fetch may still be reading them. Only earlier builds read `due`.
 data Leftover { due: Moment }
-data LeftoverIndexes { due: store.Due }
-
-LeftoverIndexes is store.Indexes<JobId, Leftover> {
-  fn add_keys(edit self, _id: JobId, leftover: Leftover) { @due.add(leftover.due) }
-}
 
 pub type State {
   jobs: store.Table<JobId, Job, store.InMemory, JobIndexes> = store.Table(),
   pieces: store.Table<(JobId, Int), Piece, store.OnDisk> = store.Table(),
-  leftovers: store.Table<JobId, Leftover, store.InMemory, LeftoverIndexes> = store.Table(),
+  leftovers: store.Table<JobId, Leftover> = store.Table(),
 }
 
 pub State is store.Tables
@@ -95,10 +90,10 @@ pub State is saved_state.Stored {
     proved require kept_shared_jobs
 
     pictures_stay = after.pieces.all_changes(before.pieces, ((id, _), old_piece, _) => {
-      old_piece is none or not after.jobs.has(id)
+      old_piece is none or (before.leftovers.has(id) and not after.jobs.has(id))
     })
 
-    kept_pictures = tx.keeps_rule("a picture is kept as long as its job", pictures_stay)
+    kept_pictures = tx.keeps_rule("a picture is kept until after its job has gone", pictures_stay)
     proved require kept_pictures
 
     pictures_come_whole = after.pieces.all_changes(before.pieces, ((id, _), _, new_piece) => {
@@ -195,7 +190,12 @@ pub spec fn State.announced_size(self, id: JobId) -> Int {
 
 // Whether the job is ready, and these bytes are its picture.
 pub spec fn State.has_picture(self, id: JobId, bytes: [u8]) -> Bool {
-  0 < bytes.size == @announced_size(id) and every number: Int {
+  0 < bytes.size == @announced_size(id) and @has_pieces_of(id, bytes)
+}
+
+// Whether these bytes are saved under this id, even if the job has gone.
+spec fn State.has_pieces_of(self, id: JobId, bytes: [u8]) -> Bool {
+  every number: Int {
     if 0 <= number * piece_size < bytes.size {
       @pieces.row((id, number)) is some(piece)
         and piece.bytes == bytes[number * piece_size..min((number + 1) * piece_size, bytes.size)]
@@ -271,22 +271,20 @@ pub fn State.picture_size(self, member: Member, id: JobId) -> PictureSize fails 
   }
 }
 
-// Returns a piece of the picture, counting from 0. Its number has to be within the picture.
-pub fn State.piece(self, member: Member, id: JobId, number: Size) -> List<u8> fails Rejection {
-  claim succeeds == @can_fetch(member, id)
-  claim if @request_of(member, id) is none { fails Rejection.missing }
-  claim if succeeds and @has_whole_pictures() {
+// Returns a piece of the picture, counting from 0. Its number has to be within the picture. The job
+// may have gone since the fetch began, so it's `picture_size` that decides who may fetch.
+pub fn State.piece(self, id: JobId, number: Size) -> List<u8> {
+  claim if @announced_size(id) > 0 and @has_whole_pictures() {
     result.size == min(@announced_size(id) - number * piece_size, piece_size)
   }
 
   claim every bytes: List<u8> {
-    if succeeds and @has_picture(id, bytes) and number * piece_size < bytes.size {
+    if @has_pieces_of(id, bytes) and number * piece_size < bytes.size {
       result == bytes[number * piece_size..min((number + 1) * piece_size, bytes.size)]
     }
   }
 
-  _ = @picture_size(member, id)
-  piece = @pieces.get((id, number)) else panic("a picture has all its pieces")
+  piece = @pieces.get((id, number)) else panic("a picture that's held has all its pieces")
   piece.bytes
 }
 
@@ -353,34 +351,36 @@ pub fn State.withdraw(edit self, member: Member, id: JobId) fails Rejection {
   claim @has_same_progress(old self)
   claim @has_same_jobs_except(old self, id)
 
-  // A picture goes with its job, or is marked to follow it.
+  // A picture stays whole for any fetch that has begun, and is marked to follow its job.
+  claim identical(@pieces, (old self).pieces)
   claim if succeeds and @jobs.row(id) is none { @is_gone_or_marked(id) }
 
   match @job_of(member, id).without(member) {
     some(job) => @jobs.put(id, job)
     none => {
       @jobs.remove(id)
-      @remove_some_pieces(id)
+      if not @pieces.all().under(id).limit(1).keys().is_empty() {
+        @leftovers.put(id, Leftover { due: Moment.epoch() })
+      }
     }
   }
 }
 
-// Removes the next few pieces of a picture whose job has gone.
+// Removes the next few pieces of a picture whose job has gone. A change holds all the rows that it
+// removes, so removing a large picture at once would fail when memory is full.
 pub fn State.remove_some_pieces(edit self, id: JobId) {
-  require not @jobs.has(id)
+  require @leftovers.has(id), not @jobs.has(id)
 
   claim @is_gone_or_marked(id)
   claim @has_same_jobs_except(old self, id) and @jobs.row(id) is none
 
   removed = @pieces.remove_range(:under(id), limit: pieces_per_removal)
-  if removed.size < pieces_per_removal { return @leftovers.remove(id) }
-
-  // The rest is due at once, but `jobs.when_due` needs each step to change the time.
-  due = @leftovers.get(id)?.due else Moment.epoch()
-  @leftovers.put(id, Leftover { due: due + 1ms })
+  if removed.size < pieces_per_removal { @leftovers.remove(id) }
 }
 
-pub fn State.leftover_times(self) -> store.Times<JobId> { @leftovers.times(it => it.due) }
+pub fn State.leftover_ids(self) -> List<JobId> { @leftovers.all().keys() }
+
+pub fn State.is_leftover(self, id: JobId) -> Bool { @leftovers.has(id) }
 
 pub fn State.confirm(edit self, member: Member, id: JobId) fails Rejection {
   spec is_finished = (old self).jobs.row(id)?.stage is some(:finished(_))
@@ -391,6 +391,7 @@ pub fn State.confirm(edit self, member: Member, id: JobId) fails Rejection {
   claim @has_same_requests_except(old self, member, id)
   claim @has_same_progress(old self)
   claim @has_same_jobs_except(old self, id)
+  claim identical(@pieces, (old self).pieces)
 
   if @job_of(member, id).stage is not :finished(_) { fail Rejection.unfinished }
   @withdraw(member, id)

@@ -10,7 +10,11 @@ fn State.ask(edit self, member: Member, priority: Priority, structure: Str) -> J
 
 fn State.picture(self, member: Member, id: JobId) -> List<u8> {
   piece_count = @picture_size(member, id).ceil_div(piece_size)
-  List.filled_by(piece_count, number => @piece(member, id, number)).join("")
+  List.filled_by(piece_count, number => @piece(id, number)).join("")
+}
+
+fn State.remove_leftovers(edit self) {
+  while @leftover_ids().first() is some(id) { @remove_some_pieces(id) }
 }
 
 test "a shared job has the highest priority of those who are still waiting" {
@@ -38,7 +42,7 @@ test "a job goes only when its last requester does" {
   expect state.jobs.size() == 1
 
   state.withdraw("bob", "a")
-  expect state.jobs.size() == 0
+  expect state.jobs.size() == 0 and state.leftovers.size() == 0
 }
 
 test "a member at their quota can't add or join a job, but can change a priority" {
@@ -54,16 +58,20 @@ test "a member at their quota can't add or join a job, but can change a priority
   expect state.ask("ann", 1, "new") == "new"
 }
 
-test "a picture is removed with its last requester" {
+test "a picture is removed after its last requester has left" {
   var state = State {}
   for member in ["ann", "bob"] { _ = state.ask(member, 1, "a") }
   state.deliver("a", "png")
 
   state.confirm("ann", "a")
+  state.remove_leftovers()
   expect state.picture("bob", "a") == "png"
 
   if each(true, false) { state.confirm("bob", "a") } else { state.withdraw("bob", "a") }
-  expect state.jobs.size() == 0 and state.pieces.size() == 0
+  expect state.jobs.size() == 0 and state.piece("a", 0) == "png"
+
+  state.remove_leftovers()
+  expect state.pieces.size() == 0
 }
 
 test "a large picture is removed a few pieces at a time, and no other is touched" {
@@ -74,7 +82,7 @@ test "a large picture is removed a few pieces at a time, and no other is touched
   state.deliver("ab", "another")
 
   state.confirm("ann", "a")
-  for step in 1..=piece_count / 16 {
+  for step in 0..=piece_count / 16 {
     expect state.pieces.size() == 1 + piece_count - 16 * step and state.leftovers.has("a")
     state.remove_some_pieces("a")
   }
@@ -135,7 +143,8 @@ fn broken_by(make_edit: fn(edit State) fails Rejection) -> Text? {
 test "the rules refuse changes that no command makes" {
   expect broken_by(state => state.confirm("ann", "a")) is none
   expect broken_by(state => state.jobs.remove("a")) == "a job that's shared is never removed"
-  expect broken_by(state => state.pieces.remove(("a", 0))) == "a picture is kept as long as its job"
+  expect broken_by(state => state.pieces.remove(("a", 0)))
+    == "a picture is kept until after its job has gone"
   expect broken_by(state => state.jobs.put("a", Job(figure_named("a"), "ann", 1)))
     == "a job's figure and result never change"
 
@@ -306,6 +315,7 @@ test "the State agrees with the model" (steps: List<Step>) {
     }
 
     // Nothing is kept that nobody wants.
+    state.remove_leftovers()
     expect state.jobs.size() == wanted.size
     expect state.pieces.size() == wanted.count(job => model.jobs[job].status is :ready)
   }

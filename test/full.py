@@ -3,6 +3,7 @@
 import itertools
 import random
 import socket
+import time
 
 from harness import MAX_PICTURE_SIZE, MEMBERS, PORT, Client, Server, gradient, token_of
 
@@ -100,6 +101,22 @@ def collect_from_full_store(jobs, picture):
             assert member.send(f"FETCH {job}") == "ERR missing"
 
 
+def leave_during_fetch(jobs, picture):
+    """The only requester leaves from a second connection, while memory is full."""
+    reader, other = Client("MEMBER", MEMBERS[1]), Client("MEMBER", MEMBERS[1])
+    fillers = [Client("MEMBER", name) for name in MEMBERS[3:]]
+    for command, job in jobs.items():
+        fill_memory(fillers)
+        assert reader.ask(f"FETCH {job}") == str(len(picture))
+        other.ask(f"{command} {job}")
+        assert not any(line.startswith(job) for line in other.listing("LIST"))
+        assert other.send(f"FETCH {job}") == "ERR missing"
+
+        time.sleep(2)  # A picture that nobody was fetching would have gone by now.
+        assert reader.input.read(len(picture)) == picture
+        assert reader.send(f"FETCH {job}") == "ERR missing"
+
+
 def connect_and_send(text):
     connection = socket.create_connection(("127.0.0.1", PORT), timeout=60)
     connection.sendall(text.encode())
@@ -142,10 +159,15 @@ def main():
             command: keep_largest_picture(command, picture, MEMBERS[1:3])
             for command in ["CANCEL", "CONFIRM"]
         }
+        unshared = {
+            command: keep_largest_picture(f"{command}-alone", picture, MEMBERS[1:2])
+            for command in ["CANCEL", "CONFIRM"]
+        }
 
     with Server("--data", "kept", STET_MEMORY="128M"):
         serve_others_beside_slow_readers(job, picture)
         collect_from_full_store(shared, picture)
+        leave_during_fetch(unshared, picture)
 
 
 if __name__ == "__main__":
