@@ -4,6 +4,7 @@ import sha256
 import ./coloring { Color, Coloring, Residue, Span }
 import ./notation
 import ./rejection { Rejection }
+import ./scheme { ChainColoring, Scheme, Stroke }
 
 const max_name_size = 128
 const max_pixels = 32_768
@@ -13,7 +14,14 @@ const max_ranges = 5_000
 pub type Name = Text where is_name(it)
 pub type Pixels = Int where 1 <= it <= max_pixels
 
-pub data Figure { structure: Name, view: Name, width: Pixels, height: Pixels, coloring: Coloring }
+pub data Figure {
+  structure: Name,
+  view: Name,
+  width: Pixels,
+  height: Pixels,
+  coloring: Coloring,  // the colors of every chain, apart from the differences below
+  chains: List<ChainColoring> = [],
+}
 
 fn is_name(text: Str) -> Bool {
   1 <= text.size <= max_name_size
@@ -29,23 +37,17 @@ pub fn parse(words: [Str]) -> Figure fails Rejection {
     if notation.spells_figure(words, figure) and words.size - 3 <= 5_000 {
       succeeds and result == figure
     }
-  } by {
-    if succeeds {
-      coloring.colors_decide_the_form(result.coloring, figure.coloring)
-    }
   }
 
-  [structure, view, size, ..] = words else fail Rejection.arguments
+  [structure_word, view_word, size, ..] = words else fail Rejection.arguments
   ranges = words[3..]
   if ranges.size > max_ranges { fail Rejection.arguments }
   (width, height) = parse_size(size) else fail Rejection.size
-  Figure {
-    structure: parse_structure(structure) else fail Rejection.structure,
-    view: Name.of(view) else fail Rejection.view,
-    width,
-    height,
-    coloring: Coloring(ranges.map(word => parse_span(word))),
-  }
+  structure = parse_structure(structure_word) else fail Rejection.structure
+  view = Name.of(view_word) else fail Rejection.view
+  strokes = ranges.map(word => Stroke { chains: [], span: parse_span(word) })
+  Scheme { common, chains } = scheme.standard_form(strokes) else fail Rejection.detail
+  Figure { structure, view, width, height, coloring: common, chains }
 }
 
 // The Protein Data Bank's ids ignore case. Any other name may be a file's, so its case is kept.
@@ -127,9 +129,17 @@ pub fn Figure.settings_text(self) -> Text { "{@structure} {@view} {@width}x{@hei
 // Returns the figure in a request's own notation.
 pub fn Figure.text(self) -> Text {
   var text = @settings_text()
-  for span in @coloring.spans { text.add(" {span.first}..{span.last}=#{span.color.hex(6)}") }
+  for span in @coloring.spans { add_range(edit text, "", span) }
+  for own in @chains {
+    prefix = "{own.chain}:"
+    for span in own.coloring.spans { add_range(edit text, prefix, span) }
+  }
 
   text
+}
+
+fn add_range(edit text: Text, prefix: Str, span: Span) {
+  text.add(" {prefix}{span.first}..{span.last}=#{span.color.hex(6)}")
 }
 
 pub fn Figure.digest(self) -> [u8; 32] { sha256.sha256(@text()) }

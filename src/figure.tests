@@ -72,6 +72,8 @@ test "the text that a renderer gets reads back as the same figure" (
   height: Pixels,
   spans: List<Span>,
 ) {
-  figure = Figure { structure: "1UBQ", view: "front", width, height, coloring: Coloring(spans) }
+  strokes = spans.map(span => Stroke { chains: [], span })
+  Scheme { common, chains } = scheme.standard_form(strokes) else panic("it's small")
+  figure = Figure { structure: "1UBQ", view: "front", width, height, coloring: common, chains }
   expect parse(figure.text().words().list()) == figure
 }

@@ -1,7 +1,8 @@
 // What a request's words mean, as README.md gives it. This is only for claims. It says how a thing
 // is written and not how to read it, and must share no code with the parser that it checks.
-import ./coloring { Span, colors_agree }
+import ./coloring { Span }
 import ./figure { Figure }
+import ./scheme { Scheme, Stroke }
 
 // `REQUEST PRIORITY FIGURE`.
 pub spec fn spells_request(words: [Str], priority: Int, figure: Figure) -> Bool {
@@ -11,14 +12,15 @@ pub spec fn spells_request(words: [Str], priority: Int, figure: Figure) -> Bool 
     and spells_figure(words[2..], figure)
 }
 
-// `STRUCTURE VIEW WIDTHxHEIGHT`, and then ranges that give each residue the figure's color.
+// `STRUCTURE VIEW WIDTHxHEIGHT`, and then ranges whose standard form is the figure's colors.
 pub spec fn spells_figure(words: [Str], figure: Figure) -> Bool {
   words.size >= 3
     and spells_structure(words[0], figure.structure)
     and words[1] == figure.view
     and spells_size(words[2], figure.width, figure.height)
-    and any spans: List<Span> {
-      spells_spans(words[3..], spans) and colors_agree(spans, figure.coloring.spans)
+    and any strokes: List<Stroke> {
+      spells_strokes(words[3..], strokes)
+        and Scheme { common: figure.coloring, chains: figure.chains }.is_form_of(strokes)
     }
 }
 
@@ -42,8 +44,10 @@ pub spec fn spells_size(word: [u8], width: Int, height: Int) -> Bool {
   }
 }
 
-spec fn spells_spans(words: [Str], spans: [Span]) -> Bool {
-  words.size == spans.size and every i in 0..words.size { spells_span(words[i], spans[i]) }
+spec fn spells_strokes(words: [Str], strokes: [Stroke]) -> Bool {
+  words.size == strokes.size and every i in 0..words.size {
+    strokes[i].chains.size == 0 and spells_span(words[i], strokes[i].span)
+  }
 }
 
 // `#rrggbb` in either case, or `#rgb`, which is short for each digit written twice.

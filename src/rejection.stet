@@ -10,6 +10,7 @@ pub type Rejection =
   | size        // The size is malformed or out of range.
   | range       // A range of residues is malformed, backward or out of range.
   | color       // A color is missing or malformed.
+  | detail      // The figure's standard form would have too many ranges.
   | seconds     // The time to wait is malformed or out of range.
   | missing     // The caller has no such job.
   | quota       // The member has too many open requests.

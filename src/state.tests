@@ -1,5 +1,4 @@
 import tasks
-import ./coloring { Coloring, Span }
 
 fn figure_named(structure: Str) -> Figure { figure.parse([structure, "front", "8x6"]) }
 
@@ -104,13 +103,11 @@ test "a picture of any size reads back whole" {
 // Lookups run on the core that all clients share, for up to 1,000 jobs at a time. These colors take
 // 240 KB, so the memory limit stops any lookup that copies them.
 test "no lookup copies a figure's colors" {
-  background = Span { first: 0, last: 10_000, color: 0 }
-  spots = List.filled_by(4_999, i => Span { first: 2 * i + 1, last: 2 * i + 1, color: 1 })
-  coloring = Coloring([background] + spots)
-  figure = Figure { structure: "m", view: "front", width: 8, height: 6, coloring }
+  spots = List.filled_by(4_999, i => "{2 * i + 1}=#001").join(" ")
+  wanted = figure.parse("m front 8x6 0..10000=#000 {spots}".words().list())
 
   var state = State {}
-  id = state.request("ann", 5, figure, "a")
+  id = state.request("ann", 5, wanted, "a")
   stage = each("queued", "rendering", "ready", "failed")
   if stage != "queued" { _ = state.start_next(Moment.epoch()) }
   if stage == "ready" { state.deliver(id, "png") }
