@@ -14,6 +14,9 @@ const max_ranges = 5_000
 pub type Name = Text where is_name(it)
 pub type Pixels = Int where 1 <= it <= max_pixels
 
+// What a renderer has said that it can draw.
+pub type Ability = plain | chains
+
 pub data Figure {
   structure: Name,
   view: Name,
@@ -122,6 +125,8 @@ fn parse_color(text: Str) -> Color? {
     else => none
   }
 }
+
+pub fn Figure.has_chains(self) -> Bool { not @chains.is_empty() }
 
 // Returns everything but the colors.
 pub fn Figure.settings_text(self) -> Text { "{@structure} {@view} {@width}x{@height}" }

@@ -1,6 +1,6 @@
 // Parses a line into a command.
 import ./access { Role }
-import ./figure { Figure }
+import ./figure { Ability, Figure }
 import ./job { PictureSize, Priority, Reason }
 import ./notation
 import ./rejection { Rejection }
@@ -19,7 +19,7 @@ pub type MemberCommand =
   | confirm(JobId)
 
 pub type RendererCommand =
-  | take_job(wait: Duration)
+  | take_job(Ability, wait: Duration)
   | renew(JobId, attempt: Int)
   | deliver(JobId, PictureSize)
   | give_up(JobId, attempt: Int, Reason)
@@ -65,10 +65,18 @@ pub fn parse_member_command(line: [u8]) -> MemberCommand fails Rejection {
 }
 
 pub fn parse_renderer_command(line: [u8]) -> RendererCommand fails Rejection {
+  // A renderer is taken to draw chains exactly when it says so.
+  claim if succeeds and result is :take_job(ability, _) {
+    line.utf8() is some(text)
+      and (ability is :chains) == (text.words().list() is ["TAKE", "CHAINS", ..])
+  }
+
   words = (line.utf8() else fail Rejection.unknown).words().list()
   match words {
-    ["TAKE"] => :take_job(0s)
-    ["TAKE", seconds] => :take_job(parse_wait(seconds))
+    ["TAKE", "CHAINS"] => :take_job(:chains, 0s)
+    ["TAKE", "CHAINS", seconds] => :take_job(:chains, parse_wait(seconds))
+    ["TAKE"] => :take_job(:plain, 0s)
+    ["TAKE", seconds] => :take_job(:plain, parse_wait(seconds))
     ["RENEW", id, attempt] => :renew(parse_id(id), parse_attempt(attempt))
     ["DELIVER", id, size] =>
       :deliver(parse_id(id), parse_picture_size(size) else fail Rejection.size)

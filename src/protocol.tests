@@ -22,6 +22,10 @@ test "a renderer's malformed command is refused with the word for what's wrong" 
     ("", :unknown),
     ("TAKE 1 2", :arguments),
     ("TAKE 3601", :seconds),
+    ("TAKE chains", :seconds),
+    ("TAKE 1 CHAINS", :arguments),
+    ("TAKE CHAINS 1 2", :arguments),
+    ("TAKE CHAINS 3601", :seconds),
     ("RENEW {some_id}", :arguments),
     ("RENEW {some_id} first", :arguments),
     ("DELIVER {some_id}", :arguments),
@@ -31,6 +35,13 @@ test "a renderer's malformed command is refused with the word for what's wrong" 
   ]
   (line, expected) = each(cases)
   expect parse_renderer_command(line) fails reason and reason == expected
+}
+
+test "a renderer says in each TAKE whether it draws chains" {
+  expect parse_renderer_command("TAKE") == :take_job(:plain, 0s)
+  expect parse_renderer_command("TAKE 30") == :take_job(:plain, 30s)
+  expect parse_renderer_command("TAKE CHAINS") == :take_job(:chains, 0s)
+  expect parse_renderer_command("TAKE CHAINS 30") == :take_job(:chains, 30s)
 }
 
 test "a line that isn't UTF-8 is refused" {

@@ -4,6 +4,7 @@ import server/jobs
 import server/listener
 import server/rules
 import server/saved_state
+import ./figure { Ability }
 import ./protocol { RendererCommand }
 import ./state { database, State }
 import ./waiting
@@ -11,6 +12,7 @@ import ./waiting
 const clock_check_interval = 10s
 
 pub fn respond(edit connection: listener.Connection, command: RendererCommand, lease: Duration) {
+  claim before State.start_next(_, ability, _) { command is :take_job(said, _) and ability == said }
   claim before State.renew(_, id, attempt, _) { command == :renew(id, attempt) }
   claim before State.give_up(_, id, attempt, reason) { command == :give_up(id, attempt, reason) }
 
@@ -26,7 +28,7 @@ pub fn respond(edit connection: listener.Connection, command: RendererCommand, l
   }
 
   reply: Text = match command {
-    :take_job(wait) => wait_for_job(edit connection, wait, lease) else "NONE"
+    :take_job(ability, wait) => wait_for_job(edit connection, ability, wait, lease) else "NONE"
     :renew(id, attempt) => {
       database.change(rules.no_caller(), (state, tx) => {
         tx.allow_when_full()
@@ -49,20 +51,29 @@ pub fn respond(edit connection: listener.Connection, command: RendererCommand, l
   connection.send("{reply}\n")
 }
 
-// A new job wakes every waiting renderer, and those that don't get it wait again.
-fn wait_for_job(edit connection: listener.Connection, wait: Duration, lease: Duration) -> Text? {
+// A new job wakes every waiting renderer that can draw it, and those that don't get it wait again.
+fn wait_for_job(
+  edit connection: listener.Connection,
+  ability: Ability,
+  wait: Duration,
+  lease: Duration,
+) -> Text? {
   deadline = Clock.monotonic() + wait
   loop {
-    if take_job(lease) is some(reply) { return reply }
-    if not waiting.until(edit connection, deadline, state => state.next_in_queue() is not none) {
+    if take_job(ability, lease) is some(reply) { return reply }
+    if not waiting.until(
+      edit connection,
+      deadline,
+      state => state.next_in_queue(ability) is not none,
+    ) {
       return none
     }
   }
 }
 
-fn take_job(lease: Duration) -> Text? {
+fn take_job(ability: Ability, lease: Duration) -> Text? {
   (id, job) =
-    try database.change(rules.no_caller(), (state, tx) => state.start_next(tx.now + lease))
+    try database.change(rules.no_caller(), (state, tx) => state.start_next(ability, tx.now + lease))
   "OK {id} {job.attempt} {lease.seconds()} {job.figure.text()}"
 }
 

@@ -1,7 +1,7 @@
 // The saved jobs, and every way to change them. A change that's rejected is discarded whole.
 import server/saved_state
 import server/store
-import ./figure { Figure }
+import ./figure { Ability, Figure }
 import ./job { Job, Member, PictureSize, Priority, Reason }
 import ./rejection { Rejection }
 
@@ -16,7 +16,8 @@ data JobIndexes {
   figure: store.Index<[u8; 32]>,
   requester: store.Index<Member>,
   inbox: store.Index<Member>,
-  queue: store.Index<(Int, JobId)>,  // The most urgent job comes first, and then the oldest.
+  queue: store.Index<(Int, JobId)>,        // The most urgent job comes first, and then the oldest.
+  plain_queue: store.Index<(Int, JobId)>,  // The same, without the figures that have chains.
   lease_end: store.Due,
 }
 
@@ -39,7 +40,10 @@ JobIndexes is store.Indexes<JobId, Job> {
     if not job.has_failed() { @figure.add_unique(job.figure.digest()) }
     add_requesters(edit @requester, job)
     match job.stage {
-      :queued => @queue.add((-job.priority(), id))
+      :queued => {
+        @queue.add((-job.priority(), id))
+        if not job.figure.has_chains() { @plain_queue.add((-job.priority(), id)) }
+      }
       :rendering(lease_end) => @lease_end.add(lease_end)
       :finished(_) => add_requesters(edit @inbox, job)
     }
@@ -167,6 +171,10 @@ spec fn State.has_same_jobs_except(self, before: State, id: JobId) -> Bool {
 
 spec fn State.is_unfinished(self, id: JobId) -> Bool {
   @jobs.row(id)?.stage is some(:queued | :rendering(_))
+}
+
+spec fn is_queued_for(job: Job, ability: Ability) -> Bool {
+  job.stage is :queued and (ability is :chains or job.figure.chains.size == 0)
 }
 
 // Whether the job has been handed out, and this was the last time.
@@ -399,8 +407,8 @@ pub fn State.confirm(edit self, member: Member, id: JobId) fails Rejection {
 
 // ## Renderers
 
-// Hands out the job at the front of the queue, if there is one.
-pub fn State.start_next(edit self, lease_end: Moment) -> (JobId, Job)? {
+// Hands out the first job in the queue that the renderer can draw, if there is one.
+pub fn State.start_next(edit self, ability: Ability, lease_end: Moment) -> (JobId, Job)? {
   claim @has_same_requests(old self)
   claim if result is some((id, _)) {
     @has_same_jobs_except(old self, id)
@@ -419,28 +427,36 @@ pub fn State.start_next(edit self, lease_end: Moment) -> (JobId, Job)? {
       and identical(@jobs.row(id), some(chosen))
   }
 
-  // If any job is queued, one is handed out, and no queued job is more urgent.
+  // It's never given a chain unless it has said that it draws them.
+  claim if ability is :plain and result is some((_, chosen)) { chosen.figure.chains.size == 0 }
+
+  // If it can draw any queued job, it's given one, and none that it can draw is more urgent.
   claim every id: JobId {
-    if (old self).jobs.row(id) is some(other) and other.stage is :queued {
+    if (old self).jobs.row(id) is some(other) and is_queued_for(other, ability) {
       result is some((_, chosen)) and chosen.priority() >= other.priority()
     }
   }
 
-  // Among equally urgent jobs, it's the one with the earliest id.
+  // Among those that are as urgent, it's the one with the earliest id.
   claim every other_id: JobId {
     if result is some((id, chosen)) and (old self).jobs.row(other_id) is some(other) {
-      if other.stage is :queued and other.priority() == chosen.priority() { id <= other_id }
+      if is_queued_for(other, ability) and other.priority() == chosen.priority() { id <= other_id }
     }
   }
 
-  id = try @next_in_queue()
+  id = try @next_in_queue(ability)
   var job = @jobs.get(id) else panic("a job in the queue exists")
   job.start(lease_end)
   @jobs.put(id, job)
   (id, job)
 }
 
-pub fn State.next_in_queue(self) -> JobId? { @jobs.all_by(it => it.queue).limit(1).keys().first() }
+pub fn State.next_in_queue(self, ability: Ability) -> JobId? {
+  match ability {
+    :plain => @jobs.all_by(it => it.plain_queue).limit(1).keys().first()
+    :chains => @jobs.all_by(it => it.queue).limit(1).keys().first()
+  }
+}
 
 pub fn State.renew(edit self, id: JobId, attempt: Int, lease_end: Moment) fails Rejection {
   claim @has_same_requests(old self)

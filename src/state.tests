@@ -1,4 +1,6 @@
 import tasks
+import ./coloring { Span }
+import ./scheme { Stroke }
 
 fn figure_named(structure: Str) -> Figure { figure.parse([structure, "front", "8x6"]) }
 
@@ -29,6 +31,27 @@ test "a shared job has the highest priority of those who are still waiting" {
 
   _ = state.ask("cy", 0, "a")
   expect state.job_of("ann", "a").priority() == 2
+}
+
+test "a job with a chain is passed over by a plain renderer, and keeps its place" {
+  stroke = Stroke { chains: ["A"], span: Span { first: 1, last: 1, color: 0 } }
+  colors = scheme.standard_form([stroke]) else panic("it's small")
+  var state = State {}
+  _ = state.request("ann", 5, Figure { ..figure_named("b"), chains: colors.chains }, "b")
+  for id in ["a", "c", "d"] { _ = state.ask("ann", 5, id) }
+
+  turns: List<(Ability, JobId?)> = [
+    (:chains, "a"),
+    (:plain, "c"),
+    (:chains, "b"),
+    (:plain, "d"),
+    (:chains, none),
+  ]
+  for (ability, id) in turns { expect state.start_next(ability, Moment.epoch())?.0 == id }
+
+  state.requeue("b")
+  expect state.start_next(:plain, Moment.epoch()) is none
+  expect state.start_next(:chains, Moment.epoch())?.0 == "b"
 }
 
 test "a job goes only when its last requester does" {
@@ -109,7 +132,7 @@ test "no lookup copies a figure's colors" {
   var state = State {}
   id = state.request("ann", 5, wanted, "a")
   stage = each("queued", "rendering", "ready", "failed")
-  if stage != "queued" { _ = state.start_next(Moment.epoch()) }
+  if stage != "queued" { _ = state.start_next(:plain, Moment.epoch()) }
   if stage == "ready" { state.deliver(id, "png") }
   if stage == "failed" { state.give_up(id, 1, "oops") }
 
@@ -118,7 +141,7 @@ test "no lookup copies a figure's colors" {
     expect state.job_of("ann", id).figure.coloring.spans.size == 9_999
     expect state.job_of("bob", id) fails :missing
     expect state.inbox_of("ann").is_empty() != state.has_results_for("ann")
-    expect (state.next_in_queue() == id) == (stage == "queued")
+    expect (state.next_in_queue(:plain) == id) == (stage == "queued")
     if stage == "ready" { expect state.picture("ann", id) == "png" }
   })
 }
@@ -253,7 +276,7 @@ fn State.apply(edit self, step: Step, new_id: JobId) -> JobId? {
       wanted = figure.parse("1ubq front 8x6 {spelling.ranges}".words().list())
       return @request(person.name, priority, wanted, new_id)
     }
-    :start => return @start_next(Moment.epoch())?.0
+    :start => return @start_next(:plain, Moment.epoch())?.0
     :cancel(person, job) => {
       @withdraw(person.name, id_of(job))
       id_of(job)
