@@ -1,10 +1,10 @@
 // A figure in standard form, and how one is read and written. Two requests mean the same picture
 // when their Figures are equal.
 import sha256
-import ./coloring { Color, Coloring, Residue, Span }
+import ./coloring { Color, Coloring, max_residue, Residue, Span }
 import ./notation
 import ./rejection { Rejection }
-import ./scheme { ChainColoring, Scheme, Stroke }
+import ./scheme { Chain, ChainColoring, Scheme, Stroke }
 
 const max_name_size = 128
 const max_pixels = 32_768
@@ -32,14 +32,12 @@ fn is_name(text: Str) -> Bool {
     and text.bytes.all(byte => byte.is_letter() or byte.is_digit() or byte is '_' | '-' | '.' | ',')
 }
 
-// Reads words such as `1ubq front 800x600 1..76=#ccc 48=#ff0000`.
+// Reads words such as `1ubq front 800x600 1..76=#ccc A,C:48=#ff0000`.
 pub fn parse(words: [Str]) -> Figure fails Rejection {
   // It returns a figure that the words mean. If they mean one, it returns that one and no other.
   claim if succeeds { notation.spells_figure(words, result) }
   claim every figure: Figure {
-    if notation.spells_figure(words, figure) and words.size - 3 <= 5_000 {
-      succeeds and result == figure
-    }
+    if notation.spells_figure(words, figure) { succeeds and result == figure }
   }
 
   [structure_word, view_word, size, ..] = words else fail Rejection.arguments
@@ -48,7 +46,8 @@ pub fn parse(words: [Str]) -> Figure fails Rejection {
   (width, height) = parse_size(size) else fail Rejection.size
   structure = parse_structure(structure_word) else fail Rejection.structure
   view = Name.of(view_word) else fail Rejection.view
-  strokes = ranges.map(word => Stroke { chains: [], span: parse_span(word) })
+  strokes = ranges.map(word => parse_stroke(word))
+  if strokes.sum(stroke => max(stroke.chains.size, 1)) > max_ranges { fail Rejection.arguments }
   Scheme { common, chains } = scheme.standard_form(strokes) else fail Rejection.detail
   Figure { structure, view, width, height, coloring: common, chains }
 }
@@ -79,6 +78,29 @@ fn parse_size(word: Str) -> (Pixels, Pixels)? {
 
 fn parse_pixels(digits: Str) -> Pixels? { Pixels.of(try digits.parse_digits(10)) }
 
+fn parse_stroke(word: Str) -> Stroke fails Rejection {
+  claim if succeeds { notation.spells_stroke(word, result) }
+  claim every stroke: Stroke {
+    if notation.spells_stroke(word, stroke) { succeeds and result == stroke }
+  }
+
+  // A colon after the `=` is part of a bad color.
+  if word.cut(':') is (list, some(rest)) and not list.has('=') {
+    return Stroke { chains: parse_chains(list), span: parse_span(rest) }
+  }
+
+  Stroke { chains: [], span: parse_span(word) }
+}
+
+fn parse_chains(list: Str) -> List<Chain> fails Rejection {
+  claim if succeeds { notation.spells_chains(list, result) }
+  claim every chains: List<Chain> {
+    if notation.spells_chains(list, chains) { succeeds and result == chains }
+  }
+
+  list.split(',').list().map(name => Chain.of(name) else fail Rejection.range)
+}
+
 fn parse_span(word: Str) -> Span fails Rejection {
   claim if succeeds { notation.spells_span(word, result) }
   claim every span: Span {
@@ -103,6 +125,7 @@ fn parse_range(text: Str) -> (Residue, Residue)? {
     if first <= last and notation.spells_range(text, first, last) { result == (first, last) }
   }
 
+  if text == "*" { return (-max_residue, max_residue) }
   (from, to) = text.cut_text("..")
   first = try Residue.of(try from.to_int())
   last = try Residue.of(try (to else from).to_int())

@@ -53,11 +53,13 @@ test "each short color reaches the renderer with its digits doubled" {
 }
 
 test "a bad range or color is refused" {
-  for range in ["9..1", "1..", "..1", "", "1-9", "1...9", "A:1", "1..1000000000"] {
+  for range in ["9..1", "1..", "..1", "", "1-9", "1...9", "52A", "1..1000000000"] {
     expect colors("{range}=#000") fails :range
   }
 
-  for color in ["", "=", "=red", "=fff", "=#ffff", "=#ggg", "=#+ff", "=#0000000"] {
+  for color in [
+    "", "=", "=red", "=fff", "=#ffff", "=#ggg", "=#+ff", "=#0000000", "=#000:1", "=A:1=#000",
+  ] {
     expect colors("1{color}") fails :color
   }
 }
@@ -67,12 +69,72 @@ test "a request may have 5,000 ranges" {
   expect colors("1=#000 ".repeat(5_001)) fails :arguments
 }
 
+// ## Chains
+
+const all = "-999999999..999999999"
+
+test "a star stands for every number" {
+  expect colors("*=#ccc") == "{all}=#cccccc"
+  expect colors("B:*=#00f") == "B:{all}=#0000ff"
+  expect colors("*=#ccc A:*=#ccc") == "{all}=#cccccc"
+}
+
+test "a chain has ranges only where it differs from the ranges without a chain" {
+  expect colors("A:1..10=#f00 4..6=#00f") == "4..6=#0000ff A:1..3=#ff0000 A:7..10=#ff0000"
+  expect colors("4..6=#00f A:1..10=#f00") == "4..6=#0000ff A:1..10=#ff0000"
+  expect colors("1..10=#ccc B:5..15=#ccc") == "1..10=#cccccc B:11..15=#cccccc"
+  expect colors("1..9=#ccc A:*=#f00 A:*=#ccc")
+    == "1..9=#cccccc A:-999999999..0=#cccccc A:10..999999999=#cccccc"
+}
+
+test "chains are compared exactly, and come in ASCII order" {
+  expect colors("a,B,AA,9,A,A:1=#000")
+    == "9:1..1=#000000 A:1..1=#000000 AA:1..1=#000000 B:1..1=#000000 a:1..1=#000000"
+  expect colors("9,zZ09,10,09:-1=#000")
+    == "09:-1..-1=#000000 10:-1..-1=#000000 9:-1..-1=#000000 zZ09:-1..-1=#000000"
+}
+
+test "a malformed chain or list is refused" {
+  lists = ["", "A,", ",A", "A,,B", "ABCDE", "A-B", "A_", "é", "*", "A,*", "A:B"]
+  for list in lists { expect colors("{list}:1=#f00") fails :range }
+  for range in ["", "1..*", "*..1", "**", "52A", "9..1", "1,2"] {
+    expect colors("A:{range}=#f00") fails :range
+  }
+
+  for color in ["", "=red"] { expect colors("A:1{color}") fails :color }
+}
+
+test "a range counts toward the 5,000 once for each chain that it lists" {
+  expect colors("A,B:1=#f00 ".repeat(2_500)) == "A:1..1=#ff0000 B:1..1=#ff0000"
+  expect colors("A,B:1=#f00 ".repeat(2_500) + "1=#000") fails :arguments
+  expect colors("A,".repeat(4_999) + "A:1=#f00") == "A:1..1=#ff0000"
+  expect colors("A,".repeat(5_000) + "A:1=#f00") fails :arguments
+}
+
+// Returns ranges for whole chains, which the ranges after them cut into pieces.
+fn striped(chain_count: Size, stripe_count: Size) -> Text {
+  chains = List.filled_by(chain_count, i => "{i + 1}:*=#f00")
+  stripes = List.filled_by(stripe_count, i => "{2 * i + 2}=#00f")
+  (chains + stripes).join(" ")
+}
+
+test "a standard form may have 10,000 ranges" {
+  expect colors("{striped(100, 98)} X,Y:1=#0f0").words().count() == 10_000
+  expect colors("{striped(100, 98)} X,Y,Z:1=#0f0") fails :detail
+}
+
+test "detail that's painted over doesn't count" {
+  expect colors(striped(2_500, 2_499)) fails :detail
+  expect colors("{striped(2_500, 2_499)} *=#ccc") == "{all}=#cccccc"
+}
+
 test "the text that a renderer gets reads back as the same figure" (
   width: Pixels,
   height: Pixels,
-  spans: List<Span>,
+  ranges: List<(u8, Span)>,
 ) {
-  strokes = spans.map(span => Stroke { chains: [], span })
+  lists: List<List<Chain>> = [[], ["A"], ["a", "1234"]]
+  strokes = ranges.map(((pick, span)) => Stroke { chains: lists[pick % 3], span })
   Scheme { common, chains } = scheme.standard_form(strokes) else panic("it's small")
   figure = Figure { structure: "1UBQ", view: "front", width, height, coloring: common, chains }
   expect parse(figure.text().words().list()) == figure

@@ -15,12 +15,12 @@ fn token_of(name: Str) -> Text { "secret-token-of-{name}" }
 fn tokens_of(names: [Text]) -> Text { names.map(name => "{name}:{token_of(name)}").join(",") }
 
 // Starts the server, with a connection for each member and renderer that has their name.
-fn with_server(scenario: fn()) {
+fn with_server(lease: Str = "60", scenario: fn()) {
   settings: List<Text> = [
     "--listen",
     "127.0.0.1:8090",
     "--lease",
-    "60",
+    lease,
     "MEMBERS={tokens_of(members)}",
     "RENDERERS={tokens_of(renderers)}",
   ]
@@ -494,6 +494,106 @@ test "a shutdown isn't held up by clients that are idle or waiting" {
     send_sigterm()
     expect since.exit_codes() == [0]
     expect checkpoint().at - since.at < 1_000
+  })
+}
+
+// ## Chains
+
+const hemoglobin = "4HHB front 800x600"
+
+test "requests that color each chain alike share a job, even across a power loss" {
+  with_server(() => {
+    id = request("ann", "2 {hemoglobin} A,C:1..141=#f00 B,D:*=#00f")
+    cut_power_and_restart()
+    ranges = "D:*=#0000FF C:1..141=#f00 B:*=#00f A:71..141=#f00 A:1..70=#f00"
+    expect request("bob", "7 {hemoglobin} {ranges}") == id
+    expect send("ann", "LIST") == "OK 1\n{id} queued 2 7 {hemoglobin}"
+
+    (alpha, beta) = ("1..141=#ff0000", "-999999999..999999999=#0000ff")
+    expect send("ann", "SHOW {id}") == "OK {hemoglobin} A:{alpha} B:{beta} C:{alpha} D:{beta}"
+    expect send("gpu1", "TAKE") == "NONE"
+  })
+}
+
+test "a chain that makes no difference is left out, and naming some never means all" {
+  with_server(() => {
+    id = request("ann", "5 {hemoglobin} 1..10=#ccc")
+    for ranges in ["1..10=#ccc A:3..5=#ccc", "A:2=#f00 1..10=#ccc"] {
+      expect request("ann", "5 {hemoglobin} {ranges}") == id
+    }
+
+    for chains in ["A", "a", "A,B"] { _ = request("ann", "5 {hemoglobin} {chains}:1..10=#ccc") }
+    expect send("ann", "LIST").starts_with("OK 4\n")
+    expect send("gpu1", "TAKE") == "OK {id} 1 60 {hemoglobin} 1..10=#cccccc"
+    expect send("gpu1", "TAKE") == "NONE"
+  })
+}
+
+test "a refused request with chains leaves no job" {
+  with_server(() => {
+    most = "5 {hemoglobin}" + " A,B:1=#f00".repeat(2_500)
+    id = request("ann", most)
+    expect send("ann", "REQUEST {most} 1=#000") == "ERR arguments"
+    expect send("ann", "REQUEST 5 {hemoglobin} A,:1=#f00") == "ERR range"
+    expect send("ann", "REQUEST 5 {hemoglobin} A:1=red") == "ERR color"
+
+    chains = List.filled_by(100, i => "{i}").join(",")
+    stripes = List.filled_by(100, i => "{2 * i}=#00f").join(" ")
+    expect send("ann", "REQUEST 5 {hemoglobin} {chains}:*=#f00 {stripes}") == "ERR detail"
+    expect send("ann", "LIST") == "OK 1\n{id} queued 5 5 {hemoglobin}"
+  })
+}
+
+test "a plain TAKE passes over a job with a chain" {
+  with_server(() => {
+    chained = request("ann", "9 {hemoglobin} A:1=#f00")
+    low = request("ann", "1 {hemoglobin} 1=#f00")
+    high = request("ann", "5 {hemoglobin} 2=#f00")
+    for id in [high, low] { expect send("gpu1", "TAKE").starts_with("OK {id} 1 ") }
+    expect send("gpu1", "TAKE") == "NONE"
+    expect send("gpu1", "TAKE 3") == "NONE"
+    expect send("ann", "LIST").contains("{chained} queued ")
+    expect send("gpu1", "TAKE CHAINS") == "OK {chained} 1 60 {hemoglobin} A:1..1=#ff0000"
+
+    // That doesn't carry over to the connection's next TAKE.
+    _ = request("ann", "9 {hemoglobin} B:1=#f00")
+    expect send("gpu1", "TAKE") == "NONE"
+  })
+}
+
+test "a waiting renderer gets a job that it can draw, whoever else is waiting" {
+  with_server("2", () => {
+    expect send("gpu3", "RENDERER {token_of("gpu1")}") == "OK gpu1"
+    expect send("gpu1", "TAKE 30") == ""
+    expect send("gpu2", "TAKE CHAINS 30") == ""
+    id = request("ann", "5 {hemoglobin} A:1=#f00")
+    expect receive("gpu2") == "OK {id} 1 2 {hemoglobin} A:1..1=#ff0000"
+    expect send("gpu3", "TAKE CHAINS 30") == "OK {id} 2 2 {hemoglobin} A:1..1=#ff0000"
+    expect receive("gpu1") == ""
+
+    plain = request("ann", "5 {hemoglobin} 1=#f00")
+    expect receive("gpu1") == "OK {plain} 1 2 {hemoglobin} 1..1=#ff0000"
+  })
+}
+
+test "of two jobs that arrive at once, the plain renderer never gets the one with a chain" {
+  with_server(() => {
+    expect send("gpu1", "TAKE 600") == ""
+    (chained, plain, reply) = simulate(
+      only: [],
+      () => tasks.all(
+        () => request("ann", "9 m front 8x6 A:1=#f00"),
+        () => request("bob", "1 m front 8x6"),
+        () => send("gpu2", "TAKE CHAINS 600"),
+      ),
+    )
+
+    if reply == "OK {plain} 1 60 m front 8x6" {
+      expect receive("gpu1") == ""
+    } else {
+      expect reply == "OK {chained} 1 60 m front 8x6 A:1..1=#ff0000"
+      expect receive("gpu1") == "OK {plain} 1 60 m front 8x6"
+    }
   })
 }
 

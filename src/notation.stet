@@ -2,7 +2,7 @@
 // is written and not how to read it, and must share no code with the parser that it checks.
 import ./coloring { Span }
 import ./figure { Figure }
-import ./scheme { Scheme, Stroke }
+import ./scheme { Chain, Scheme, Stroke }
 
 // `REQUEST PRIORITY FIGURE`.
 pub spec fn spells_request(words: [Str], priority: Int, figure: Figure) -> Bool {
@@ -19,9 +19,16 @@ pub spec fn spells_figure(words: [Str], figure: Figure) -> Bool {
     and words[1] == figure.view
     and spells_size(words[2], figure.width, figure.height)
     and any strokes: List<Stroke> {
-      spells_strokes(words[3..], strokes)
-        and Scheme { common: figure.coloring, chains: figure.chains }.is_form_of(strokes)
+      spells_strokes(words[3..], strokes) and is_colored_by(figure, strokes)
     }
+}
+
+// A range counts once for each chain that it lists.
+spec fn is_colored_by(figure: Figure, strokes: [Stroke]) -> Bool {
+  colors = Scheme { common: figure.coloring, chains: figure.chains }
+  colors.is_form_of(strokes)
+    and strokes.sum(stroke => max(stroke.chains.size, 1)) <= 5_000
+    and colors.range_count() <= 10_000
 }
 
 // A Protein Data Bank id stands for the same id in capitals. Any other name stands for itself.
@@ -45,9 +52,23 @@ pub spec fn spells_size(word: [u8], width: Int, height: Int) -> Bool {
 }
 
 spec fn spells_strokes(words: [Str], strokes: [Stroke]) -> Bool {
-  words.size == strokes.size and every i in 0..words.size {
-    strokes[i].chains.size == 0 and spells_span(words[i], strokes[i].span)
+  words.size == strokes.size and every i in 0..words.size { spells_stroke(words[i], strokes[i]) }
+}
+
+// `RANGE=COLOR`, or `CHAINS:RANGE=COLOR`.
+pub spec fn spells_stroke(word: [u8], stroke: Stroke) -> Bool {
+  if stroke.chains.size == 0 { return spells_span(word, stroke.span) }
+  any at in 0..word.size {
+    word[at] == ':'
+      and spells_chains(word[..at], stroke.chains)
+      and spells_span(word[at + 1..], stroke.span)
   }
+}
+
+// Chains with commas between them. `parts` is std's.
+pub spec fn spells_chains(text: [u8], chains: [Chain]) -> Bool {
+  names = text.parts(',')
+  names.size == chains.size and every i in 0..names.size { names[i] == chains[i].bytes }
 }
 
 // `#rrggbb` in either case, or `#rgb`, which is short for each digit written twice.
@@ -65,8 +86,10 @@ spec fn spells_number(digits: [u8], radix: Int, number: Int) -> Bool {
     and value_of_digits(digits, radix) == number
 }
 
-// `FIRST..LAST`, or a lone number for a range of one. `parsed_int` is std's, and allows a sign.
+// `FIRST..LAST`, a lone number for a range of one, or `*` for every number. `parsed_int` is std's,
+// and allows a sign.
 pub spec fn spells_range(text: [u8], first: Int, last: Int) -> Bool {
+  if text == "*" { return first == -999_999_999 and last == 999_999_999 }
   (parsed_int(text) == first and last == first) or any at in 0..text.size - 1 {
     text[at] == '.'
       and text[at + 1] == '.'

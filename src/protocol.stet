@@ -39,11 +39,11 @@ pub fn parse_member_command(line: [u8]) -> MemberCommand fails Rejection {
     line.utf8() is some(text) and notation.spells_request(text.words().list(), priority, wanted)
   }
 
-  // A line that spells a request is accepted, unless it has too many ranges.
+  // A line that spells a request is accepted.
   claim every priority: Priority, wanted: Figure {
     if line.utf8() is some(text)
         and notation.spells_request(text.words().list(), priority, wanted) {
-      text.words().list().size - 5 > 5_000 or (succeeds and result == :request(priority, wanted))
+      succeeds and result == :request(priority, wanted)
     }
   }
 

@@ -1,6 +1,4 @@
 import tasks
-import ./coloring { Span }
-import ./scheme { Stroke }
 
 fn figure_named(structure: Str) -> Figure { figure.parse([structure, "front", "8x6"]) }
 
@@ -34,10 +32,8 @@ test "a shared job has the highest priority of those who are still waiting" {
 }
 
 test "a job with a chain is passed over by a plain renderer, and keeps its place" {
-  stroke = Stroke { chains: ["A"], span: Span { first: 1, last: 1, color: 0 } }
-  colors = scheme.standard_form([stroke]) else panic("it's small")
   var state = State {}
-  _ = state.request("ann", 5, Figure { ..figure_named("b"), chains: colors.chains }, "b")
+  _ = state.request("ann", 5, figure.parse(["b", "front", "8x6", "A:1=#000"]), "b")
   for id in ["a", "c", "d"] { _ = state.ask("ann", 5, id) }
 
   turns: List<(Ability, JobId?)> = [
@@ -180,15 +176,21 @@ test "the rules refuse changes that no command makes" {
 
 type Person = ann | bob | cy
 
-// Spellings with the same `meaning` give every residue the same color.
-table Spelling | ranges: Str               | meaning: Int {
-  whole        | "1..4=#f00"               | 0
-  halves       | "3..4=#ff0000 1..2=#F00"  | 0
-  painted_over | "2=#00f 1..4=#f00"        | 0
-  spotted      | "1..4=#f00 2=#00f"        | 1
-  spelled_out  | "1=#f00 2=#00f 3..4=#f00" | 1
-  gapped       | "1=#f00 3..4=#f00"        | 2
+// Spellings with the same `meaning` give every residue of every chain the same color.
+table Spelling  | ranges: Str                           | meaning: Int {
+  whole         | "1..4=#f00"                           | 0
+  halves        | "3..4=#ff0000 1..2=#F00"              | 0
+  painted_over  | "2=#00f 1..4=#f00"                    | 0
+  spotted       | "1..4=#f00 2=#00f"                    | 1
+  spelled_out   | "1=#f00 2=#00f 3..4=#f00"             | 1
+  gapped        | "1=#f00 3..4=#f00"                    | 2
+  hidden_chain  | "A:2=#00f 1..4=#f00"                  | 0
+  two_chains    | "A,B:1..4=#f00"                       | 3
+  each_chain    | "B:1..4=#f00 A:3..4=#f00 A:1..2=#f00" | 3
+  spotted_chain | "1..4=#f00 A:2=#00f"                  | 4
 }
+
+const meanings_with_chains = [3, 4]
 
 // A step names a job by its place in the order of creation. It may not exist yet, or any longer.
 type Pick = Int where 0 <= it <= 3
@@ -198,7 +200,7 @@ type Step =
   | request(Person, Priority, Spelling)
   | cancel(Person, Pick)
   | confirm(Person, Pick)
-  | start
+  | start(Ability)
   | renew(Pick, Attempt)
   | lapse(Pick)
   | deliver(Pick)
@@ -247,8 +249,10 @@ fn Model.apply(edit self, step: Step) -> JobId? {
     :confirm(person, job) => {
       if not @is_open(job) and @remove_request(person, job) { id_of(job) } else { none }
     }
-    :start => {
-      queue = all_jobs.filter(job => @is_wanted(job) and @jobs[job].status is :queued)
+    :start(ability) => {
+      queue = all_jobs
+        .filter(job => @is_wanted(job) and @jobs[job].status is :queued)
+        .filter(job => ability is :chains or not meanings_with_chains.has(@jobs[job].meaning))
       job = try queue.sorted_by(job => -@urgency(job)).first()
       @jobs[job].attempt += 1
       @move(job, :rendering, true)
@@ -276,7 +280,7 @@ fn State.apply(edit self, step: Step, new_id: JobId) -> JobId? {
       wanted = figure.parse("1ubq front 8x6 {spelling.ranges}".words().list())
       return @request(person.name, priority, wanted, new_id)
     }
-    :start => return @start_next(:plain, Moment.epoch())?.0
+    :start(ability) => return @start_next(ability, Moment.epoch())?.0
     :cancel(person, job) => {
       @withdraw(person.name, id_of(job))
       id_of(job)
