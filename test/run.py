@@ -1,6 +1,7 @@
 #!/usr/bin/env python3
 """Runs the built server on real sockets, with the largest inputs."""
 import random
+import time
 import timeit
 from concurrent.futures import ThreadPoolExecutor
 
@@ -8,6 +9,7 @@ from harness import MAX_PICTURE_SIZE, MAX_RANGES, MEMBERS, Client, Server, gradi
 
 MAX_LINE_SIZE = 128 << 10
 MAX_REQUESTS = 1_000
+ALL = "-999999999..999999999"
 
 
 def as_each_member(act, names=MEMBERS):
@@ -68,6 +70,56 @@ def list_detailed_figures():
     assert detailed < 3 * plain, f"LIST took {detailed / plain:.0f} times as long"
 
 
+def costly_requests():
+    """Returns the ranges that take the most work, each with its standard form or its refusal."""
+    chains = [f"{chain}:*=#f00" for chain in range(1, 2_501)]
+    stripes = [f"{residue}=#00f" for residue in range(2, 5_000, 2)]
+    few = [f"{chain}:1=#f00" for chain in sorted(map(str, range(2_500)))]
+    spots = [f"{chain}:1=#f00" for chain in sorted(map(str, range(MAX_RANGES)))]
+    one_chain = [f"A:{span}" for span in gradient()]
+    return [
+        (chains + stripes, "ERR detail"),
+        (chains + stripes + ["*=#ccc"], f"{ALL}=#cccccc"),
+        (stripes + chains[:1] * 2_500, " ".join(map(spelled_out, stripes + chains[:1]))),
+        (stripes + few, " ".join(map(spelled_out, stripes + few))),
+        (spots, " ".join(map(spelled_out, spots))),
+        (one_chain, " ".join(one_chain)),
+        (["A," * 60_000 + "A:1=#f00"], "ERR arguments"),
+    ]
+
+
+def spelled_out(short):
+    """Returns the standard form of a red or blue range that's one number or a star."""
+    target, color = short.split("=")
+    chain, colon, number = target.rpartition(":")
+    numbers = ALL if number == "*" else f"{number}..{number}"
+    return f"{chain}{colon}{numbers}={'#ff0000' if color == '#f00' else '#0000ff'}"
+
+
+def answer_costly_requests():
+    """Each is answered within two seconds, and other members are served meanwhile."""
+    member, bystander = Client("MEMBER", MEMBERS[4]), Client("MEMBER", MEMBERS[5])
+    for ranges, expected in costly_requests():
+        start = time.monotonic()
+        member.socket.sendall(f"REQUEST 5 4HHB front 8x6 {' '.join(ranges)}\n".encode())
+        assert bystander.listing("LIST") == []
+        reply = member.read_line()
+        assert time.monotonic() - start < 2, ranges[0]
+        if reply.startswith("OK"):
+            reply = member.ask(f"SHOW {reply[3:]}").removeprefix("4HHB front 8x6 ")
+        assert reply == expected, ranges[0]
+
+
+def render_most_detailed_figure():
+    chains = ",".join(str(chain) for chain in range(1_000, 1_100))
+    stripes = " ".join(f"{-999_999_000 + 2 * i}=#00f" for i in range(98))
+    member, renderer = Client("MEMBER", MEMBERS[6]), Client("RENDERER", "gpu")
+    job = member.ask(f"REQUEST 9 4HHB front 8x6 {chains}:*=#f00 {stripes} X,Y:1=#0f0")
+    figure = member.ask(f"SHOW {job}")
+    assert len(figure.split()) == 3 + 10_000
+    assert renderer.ask("TAKE CHAINS") == f"{job} 1 600 {figure}"
+
+
 def send_longest_line():
     member = Client("MEMBER", MEMBERS[1])
     assert member.send("LIST".ljust(MAX_LINE_SIZE)) == "OK 0"
@@ -84,6 +136,8 @@ def main():
         collect_picture(job, picture)
         fill_quota()
         list_detailed_figures()
+        answer_costly_requests()
+        render_most_detailed_figure()
         send_longest_line()
         process.terminate()
         assert process.wait(timeout=10) == 0
