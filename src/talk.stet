@@ -12,6 +12,7 @@ import ./renderer
 
 const max_sign_in_size = 1_024
 const max_line_size = 128 << 10
+const max_quick_line_size = 1_024
 const idle_timeout_once_signed_in = 1h
 
 pub const options: listener.Options = listener.Options {
@@ -68,7 +69,7 @@ fn serve_member(edit connection: listener.Connection, name: Member) {
 }
 
 // Other clients are served meanwhile, since the largest request takes tens of milliseconds to
-// parse.
+// parse. A short line is parsed here, so that it doesn't queue for a thread behind long ones.
 fn read_member_command(edit connection: listener.Connection) -> protocol.MemberCommand {
   claim if succeeds {
     any listener.Connection.read_line(_, _) returned line {
@@ -77,6 +78,7 @@ fn read_member_command(edit connection: listener.Connection) -> protocol.MemberC
   }
 
   line = next_line(edit connection)
+  if line.size <= max_quick_line_size { return protocol.parse_member_command(line) }
   cores.compute(() => protocol.parse_member_command(line)) else fail Rejection.busy
 }
 

@@ -110,6 +110,22 @@ def answer_costly_requests():
         assert reply == expected, ranges[0]
 
 
+def list_during_costly_requests():
+    """A short command doesn't wait its turn behind long ones, even if they take every thread."""
+    ranges = [f"{2 * i}=#00f" for i in range(2_500)] + [f"{i}:1=#f00" for i in range(2_500)]
+    members = [Client("MEMBER", name) for name in MEMBERS[10:]]
+    bystander = Client("MEMBER", MEMBERS[5])
+    start = time.monotonic()
+    for member in members:
+        member.socket.sendall(f"REQUEST 0 4HHB side 8x6 {' '.join(ranges)}\n".encode())
+
+    waits = []
+    for member in members:
+        waits.append(timeit.timeit(lambda: bystander.listing("LIST"), number=1))
+        assert member.read_line().startswith("OK ")
+    assert sum(waits) < (time.monotonic() - start) / 3, f"the LISTs took {sum(waits):.2f} s"
+
+
 def render_most_detailed_figure():
     chains = ",".join(str(chain) for chain in range(1_000, 1_100))
     stripes = " ".join(f"{-999_999_000 + 2 * i}=#00f" for i in range(98))
@@ -137,6 +153,7 @@ def main():
         fill_quota()
         list_detailed_figures()
         answer_costly_requests()
+        list_during_costly_requests()
         render_most_detailed_figure()
         send_longest_line()
         process.terminate()
