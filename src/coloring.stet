@@ -34,6 +34,12 @@ pub fn Coloring.new() -> Coloring { Coloring { spans: [] } }
 pub fn Coloring.append(edit self, span: Span) {
   require if @spans.last() is some(previous) { previous.last < span.first }
 
+  claim @spans.last() is some(top) and top.last == span.last
+  claim every residue: Int {
+    color_at(@spans, residue)
+      == if span.first <= residue <= span.last { span.color } else { color_at(old @spans, residue) }
+  }
+
   if @spans.last() is some(previous)
       and previous.last + 1 == span.first
       and previous.color == span.color {
@@ -52,7 +58,7 @@ pub proof fn colors_decide_the_form(a: Coloring, b: Coloring) {
   if colors_agree(a.spans, b.spans) { is_unique(a.spans, b.spans) }
 }
 
-pub spec fn colors_agree(a: [Span], b: [Span]) -> Bool {
+spec fn colors_agree(a: [Span], b: [Span]) -> Bool {
   every residue: Int { color_at(a, residue) == color_at(b, residue) }
 }
 

@@ -82,6 +82,8 @@ fn parse_stroke(word: Str) -> Stroke fails Rejection {
   claim if succeeds { notation.spells_stroke(word, result) }
   claim every stroke: Stroke {
     if notation.spells_stroke(word, stroke) { succeeds and result == stroke }
+  } by {
+    notation.first_colon_ends_chains(word, stroke)
   }
 
   // A colon after the `=` is part of a bad color.

@@ -106,3 +106,33 @@ pub spec fn spells_span(word: [u8], span: Span) -> Bool {
       and spells_color(word[at + 1..], span.color)
   }
 }
+
+// ## A word has only one reading
+
+pub proof fn first_colon_ends_chains(word: [u8], stroke: Stroke) {
+  claim every at in 0..word.size {
+    if spells_chains(word[..at], stroke.chains) {
+      not word[..at].has(':') and not word[..at].has('=')
+    }
+  }
+
+  prove every at in 0..word.size {
+    if spells_chains(word[..at], stroke.chains) {
+      not word[..at].has(':') and not word[..at].has('=')
+    }
+  } by {
+    some_part_has(word[..at], ':')
+    some_part_has(word[..at], '=')
+  }
+}
+
+proof fn some_part_has(text: [u8], byte: u8) {
+  claim if byte != ',' and text.has(byte) {
+    any name in text.parts(',') { name.has(byte) }
+  }
+
+  at = text.find(',') else return parts_one(text, ',')
+  prove text == text[..at] + [','] + text[at + 1..]
+  parts_join(text[..at], ',', text[at + 1..])
+  some_part_has(text[at + 1..], byte)
+}

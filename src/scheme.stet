@@ -42,13 +42,16 @@ spec fn differing_color(strokes: [Stroke], chain: Text, residue: Int) -> Color? 
 
 // The standard form has the common colors, and then, in order, each chain that differs from them.
 pub spec fn Scheme.is_form_of(self, strokes: [Stroke]) -> Bool {
-  (every residue: Int {
+  @is_part_of_form(strokes) and every chain: Text, residue: Int {
+    if differing_color(strokes, chain, residue) is not none { lists(@chains, chain) }
+  }
+}
+
+// The same, but some chains may be missing.
+spec fn Scheme.is_part_of_form(self, strokes: [Stroke]) -> Bool {
+  are_differences(@chains, strokes) and every residue: Int {
     color_at(@common.spans, residue) == common_color(strokes, residue)
-  })
-    and are_differences(@chains, strokes)
-    and every chain: Text, residue: Int {
-      if differing_color(strokes, chain, residue) is not none { lists(@chains, chain) }
-    }
+  }
 }
 
 spec fn are_differences(chains: [ChainColoring], strokes: [Stroke]) -> Bool {
@@ -75,8 +78,7 @@ spec fn range_count_of(chains: [ChainColoring]) -> Int {
 
 // ## Working it out
 
-// Returns none if the standard form has too many ranges. It could have millions, so this stops at
-// the first chain that's over the limit.
+// Returns none if the standard form has too many ranges.
 pub fn standard_form(strokes: [Stroke]) -> Scheme? {
   claim if result is some(scheme) {
     scheme.is_form_of(strokes) and scheme.range_count() <= 10_000
@@ -86,18 +88,40 @@ pub fn standard_form(strokes: [Stroke]) -> Scheme? {
     if scheme.is_form_of(strokes) and scheme.range_count() <= 10_000 { result == scheme }
   }
 
+  (found, range_count) = form_up_to(strokes, max_standard_ranges)
+  prove every scheme: Scheme { found.is_bounded_by(scheme, strokes) } by {
+    compare_with_form(found, scheme, strokes)
+  }
+
+  if range_count <= max_standard_ranges { found } else { none }
+}
+
+// A standard form could have millions of ranges, so this stops once it has more than `limit`. It
+// also returns how many it has.
+fn form_up_to(strokes: [Stroke], limit: Size) -> (Scheme, Int) {
+  claim result.0.is_part_of_form(strokes) and result.1 == result.0.range_count()
+  claim result.0.is_form_of(strokes) or result.1 > limit
+
   layers = layers_of(strokes)
   backdrop = Backdrop(layers.common)
+  names = layers.own.keys().sorted()
   common = backdrop.coloring()
   var chains = List<ChainColoring>(), range_count = common.spans.size
-  for chain in layers.own.keys().sorted() {
+  for at, chain in names {
+    invariant range_count == common.spans.size + range_count_of(chains)
+    invariant are_differences(chains, strokes)
+    invariant every own in chains, i in at..names.size { own.chain < names[i] }
+    invariant every i in 0..at, residue: Int {
+      if differing_color(strokes, names[i], residue) is not none { lists(chains, names[i]) }
+    }
+
+    if range_count > limit { break }
     coloring = backdrop.differences(layers.own[chain])
     range_count += coloring.spans.size
     if not coloring.spans.is_empty() { chains.push(ChainColoring { chain, coloring }) }
-    if range_count > max_standard_ranges { break }
   }
 
-  if range_count > max_standard_ranges { none } else { Scheme { common, chains } }
+  (Scheme { common, chains }, range_count)
 }
 
 // A span, and its stroke's place in the request. A later one lies over an earlier one.
@@ -105,20 +129,66 @@ data Layer { place: Size, span: Span }
 data Layers { common: List<Layer> = [], own: Map<Chain, List<Layer>> = Map() }
 
 spec fn top_at(layers: [Layer], residue: Int) -> Layer? {
+  claim if result is some(top) { top.span.first <= residue <= top.span.last }
+
   layer = layers.last() else return none
   if layer.span.first <= residue <= layer.span.last { return layer }
   top_at(layers[..layers.size - 1], residue)
 }
 
+spec fn Layers.own_top(self, chain: Text, residue: Int) -> Layer? {
+  top_at(try @own.get(chain), residue)
+}
+
+// The upper of a chain's own top layer and the common one gives the color that the strokes do.
+spec fn Layers.stand_for(self, strokes: [Stroke]) -> Bool {
+  every chain: Text, residue: Int {
+    own = @own_top(chain, residue)
+    common = top_at(@common, residue)
+    (own?.place else -1) < strokes.size
+      and (common?.place else -1) < strokes.size
+      and color_in(strokes, chain, residue)
+        == if (common?.place else -1) > (own?.place else -1) {
+          common?.span.color
+        } else {
+          own?.span.color
+        }
+  }
+}
+
 fn layers_of(strokes: [Stroke]) -> Layers {
+  claim result.stand_for(strokes)
+
   var layers = Layers {}
   for place, stroke in strokes {
+    invariant layers.stand_for(strokes[..place])
+
     layer = Layer { place, span: stroke.span }
     if stroke.chains.is_empty() { layers.common.push(layer) }
-    for chain in stroke.chains { layers.own.get_or_insert(chain, []).push(layer) }
+    layers.add_own(stroke.chains, layer)
   }
 
   layers
+}
+
+fn Layers.add_own(edit self, chains: [Chain], layer: Layer) {
+  claim @common == old @common
+  claim every chain: Text, residue: Int {
+    is_covered =
+      (any listed in chains { listed == chain }) and layer.span.first <= residue <= layer.span.last
+    @own_top(chain, residue) == if is_covered { layer } else { (old self).own_top(chain, residue) }
+  }
+
+  for at, added in chains {
+    invariant every chain: Text, residue: Int {
+      is_covered = (any listed in chains[..at] { listed == chain })
+        and layer.span.first <= residue <= layer.span.last
+      @own_top(chain, residue)
+        == if is_covered { layer } else { (old self).own_top(chain, residue) }
+    }
+
+    @own.get_or_insert(added, []).push(layer)
+  }
 }
 
 // Residues that all have the same layer on top.
@@ -147,22 +217,48 @@ fn run_from(layers: [Layer], first: Residue) -> Run {
 }
 
 // The common layers, cut into runs once. Searching them again for each chain would take minutes.
-type Backdrop { runs: List<Run> }
+type Backdrop { runs: List<Run>, layers: ProofOnly<List<Layer>> }
+  claim are_cut_from(@runs, @layers) and start_of(@runs, @runs.size) > max_residue
+
+spec fn start_of(runs: [Run], at: Int) -> Int {
+  if 0 < at <= runs.size { runs[at - 1].last + 1 } else { -max_residue }
+}
+
+spec fn are_cut_from(runs: [Run], layers: [Layer]) -> Bool {
+  every at, run in runs {
+    run.first == start_of(runs, at)
+      and every residue in run.first..=run.last { top_at(layers, residue) == run.top }
+  }
+}
 
 fn Backdrop.new(layers: [Layer]) -> Backdrop {
+  claim result.layers == layers
+
   var runs = List<Run>(), first = -max_residue
   while first <= max_residue {
+    invariant are_cut_from(runs, layers) and first == start_of(runs, runs.size)
+
     run = run_from(layers, first)
     runs.push(run)
     first = run.last + 1
   }
 
-  Backdrop { runs }
+  Backdrop { runs, layers: proof_only(layers) }
 }
 
 fn Backdrop.coloring(self) -> Coloring {
+  claim every residue: Int {
+    color_at(result.spans, residue) == top_at(@layers, residue)?.span.color
+  }
+
   var coloring = Coloring()
-  for run in @runs {
+  for at, run in @runs {
+    invariant if coloring.spans.last() is some(span) { span.last < start_of(@runs, at) }
+    invariant every residue: Int {
+      color_at(coloring.spans, residue)
+        == if residue < start_of(@runs, at) { top_at(@layers, residue)?.span.color } else { none }
+    }
+
     if run.top is some(top) {
       coloring.append(Span { first: run.first, last: run.last, color: top.span.color })
     }
@@ -173,17 +269,32 @@ fn Backdrop.coloring(self) -> Coloring {
 
 // Returns the residues where a chain's own layers show, in another color than the common one.
 fn Backdrop.differences(self, own: [Layer]) -> Coloring {
-  var coloring = Coloring(), first = -max_residue
-  for common in @runs {
-    while first <= common.last {
-      run = run_from(own, first)
-      last = min(run.last, common.last)
-      if difference(run.top, common.top) is some(color) {
-        coloring.append(Span { first, last, color })
-      }
+  claim every residue: Int {
+    color_at(result.spans, residue) == difference(top_at(own, residue), top_at(@layers, residue))
+  }
 
-      first = last + 1
+  var coloring = Coloring(), first = -max_residue, at = 0
+  while at < @runs.size {
+    invariant 0 <= at <= @runs.size and start_of(@runs, at) <= first
+    invariant if at < @runs.size { first <= @runs[at].last }
+    invariant if coloring.spans.last() is some(span) { span.last < first }
+    invariant every residue: Int {
+      color_at(coloring.spans, residue)
+        == if residue < first {
+          difference(top_at(own, residue), top_at(@layers, residue))
+        } else {
+          none
+        }
     }
+
+    (run, common) = (run_from(own, first), @runs[at])
+    last = min(run.last, common.last)
+    if difference(run.top, common.top) is some(color) {
+      coloring.append(Span { first, last, color })
+    }
+
+    if last == common.last { at += 1 }
+    first = last + 1
   }
 
   coloring
@@ -193,4 +304,120 @@ fn difference(own: Layer?, common: Layer?) -> Color? {
   top = try own
   other = common else return top.span.color
   if other.place > top.place or other.span.color == top.span.color { none } else { top.span.color }
+}
+
+// ## The standard form is unique
+
+// Two requests have the same standard form exactly when they give every residue of every chain the
+// same color. Then if one has too much detail, so has the other.
+pub proof fn equal_exactly_when_colors_agree(a: [Stroke], b: [Stroke]) {
+  claim if colors_agree(a, b) { standard_form(a) == standard_form(b) }
+  claim if standard_form(a) is some(form) and standard_form(b) == form { colors_agree(a, b) }
+
+  if standard_form(a) is some(form) {
+    if colors_agree(a, b) { prove form.is_form_of(b) }
+    if standard_form(b) == form {
+      prove every chain: Text, residue: Int {
+        color_in(a, chain, residue) == color_in(b, chain, residue)
+      } by {
+        form_keeps_colors(form, a, chain, residue)
+        form_keeps_colors(form, b, chain, residue)
+      }
+    }
+  }
+
+  if standard_form(b) is some(form) and colors_agree(a, b) { prove form.is_form_of(a) }
+}
+
+spec fn colors_agree(a: [Stroke], b: [Stroke]) -> Bool {
+  every chain: Text, residue: Int { color_in(a, chain, residue) == color_in(b, chain, residue) }
+}
+
+// A renderer that paints each chain's ranges over the common ones gets the colors that were asked
+// for.
+pub proof fn form_keeps_colors(form: Scheme, strokes: [Stroke], chain: Text, residue: Int) {
+  require form.is_form_of(strokes)
+
+  spec common = color_at(form.common.spans, residue)
+  claim if not lists(form.chains, chain) { color_in(strokes, chain, residue) == common }
+  claim every own in form.chains {
+    if own.chain == chain {
+      color_in(strokes, chain, residue) == (color_at(own.coloring.spans, residue) else common)
+    }
+  }
+
+  common_color_reaches(strokes, chain, residue)
+  prove differing_color(strokes, chain, residue) is none or lists(form.chains, chain)
+}
+
+// A chain can't have the renderer's default where the others have a color.
+proof fn common_color_reaches(strokes: [Stroke], chain: Text, residue: Int) {
+  claim if common_color(strokes, residue) is not none {
+    color_in(strokes, chain, residue) is not none
+  }
+
+  if strokes.size > 0 {
+    common_color_reaches(strokes[..strokes.size - 1], chain, residue)
+  }
+}
+
+// If `form` is the standard form, then this has no more ranges, and is the same if it's complete.
+spec fn Scheme.is_bounded_by(self, form: Scheme, strokes: [Stroke]) -> Bool {
+  not form.is_form_of(strokes)
+    or (@range_count() <= form.range_count() and (self == form or not @is_form_of(strokes)))
+}
+
+proof fn compare_with_form(part: Scheme, form: Scheme, strokes: [Stroke]) {
+  require part.is_part_of_form(strokes)
+  claim part.is_bounded_by(form, strokes)
+
+  if not form.is_form_of(strokes) { return }
+  coloring.colors_decide_the_form(part.common, form.common)
+  form_has_each(part.chains, form, strokes)
+  compare_chains(part.chains, form.chains)
+  if part.is_form_of(strokes) {
+    form_has_each(form.chains, part, strokes)
+    compare_chains(form.chains, part.chains)
+  }
+}
+
+proof fn form_has_each(chains: [ChainColoring], form: Scheme, strokes: [Stroke]) {
+  require are_differences(chains, strokes), form.is_form_of(strokes)
+  claim are_among(chains, form.chains)
+
+  prove every own in chains {
+    any other in form.chains { other == own }
+  } by {
+    spec residue = own.coloring.spans[own.coloring.spans.size - 1].last
+    prove color_at(own.coloring.spans, residue) is not none
+    prove differing_color(strokes, own.chain, residue) is not none
+    prove every other in form.chains {
+      if other.chain == own.chain { other == own }
+    } by {
+      coloring.colors_decide_the_form(own.coloring, other.coloring)
+    }
+  }
+}
+
+spec fn are_among(some_chains: [ChainColoring], all: [ChainColoring]) -> Bool {
+  every own in some_chains {
+    any other in all { other == own }
+  }
+}
+
+// The last of `all` is either the last of `part`, or not in it at all. The rest follows by
+// induction.
+proof fn compare_chains(part: [ChainColoring], all: [ChainColoring]) {
+  require are_in_order(part), are_in_order(all), are_among(part, all)
+  claim range_count_of(part) <= range_count_of(all)
+  claim part.size < all.size or part == all
+
+  top = part.last() else return
+  prove any other in all { other == top }
+  rest = all[..all.size - 1]
+  if top == all[all.size - 1] {
+    compare_chains(part[..part.size - 1], rest)
+  } else {
+    compare_chains(part, rest)
+  }
 }

@@ -83,6 +83,11 @@ fn read_member_command(edit connection: listener.Connection) -> protocol.MemberC
 }
 
 fn serve_renderer(edit connection: listener.Connection, lease: Duration) {
+  // The command that runs is the one that was just parsed.
+  claim before renderer.respond(_, command, _) {
+    last protocol.parse_renderer_command returned command
+  }
+
   loop {
     command = protocol.parse_renderer_command(next_line(edit connection)) catch Rejection(reason) {
       // A picture may follow this line, and its bytes mustn't run as commands.
