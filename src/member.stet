@@ -135,7 +135,6 @@ fn send_picture(edit connection: listener.Connection, member: Member, id: JobId)
   connection.send("OK {size}\n")
   for number in 0..size.ceil_div(piece_size) {
     invariant listener.Connection.send.calls.size == 1 + number
-    invariant State.picture_size returned size
 
     connection.send(read_piece(id, number))
   }

@@ -121,6 +121,7 @@ pub proof fn first_colon_ends_chains(word: [u8], stroke: Stroke) {
       not word[..at].has(':') and not word[..at].has('=')
     }
   } by {
+    // Either mark would have to be in a chain's name.
     some_part_has(word[..at], ':')
     some_part_has(word[..at], '=')
   }
@@ -132,7 +133,5 @@ proof fn some_part_has(text: [u8], byte: u8) {
   }
 
   at = text.find(',') else return parts_one(text, ',')
-  prove text == text[..at] + [','] + text[at + 1..]
-  parts_join(text[..at], ',', text[at + 1..])
   some_part_has(text[at + 1..], byte)
 }

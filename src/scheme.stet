@@ -201,7 +201,6 @@ fn run_from(layers: [Layer], first: Residue) -> Run {
 
   var last: Residue = max_residue
   for at, layer in reverse layers {
-    invariant first <= last
     invariant every residue in first..=last {
       top_at(layers, residue) == top_at(layers[..at], residue)
     }
@@ -253,7 +252,6 @@ fn Backdrop.coloring(self) -> Coloring {
 
   var coloring = Coloring()
   for at, run in @runs {
-    invariant if coloring.spans.last() is some(span) { span.last < start_of(@runs, at) }
     invariant every residue: Int {
       color_at(coloring.spans, residue)
         == if residue < start_of(@runs, at) { top_at(@layers, residue)?.span.color } else { none }
@@ -277,7 +275,6 @@ fn Backdrop.differences(self, own: [Layer]) -> Coloring {
   while at < @runs.size {
     invariant 0 <= at <= @runs.size and start_of(@runs, at) <= first
     invariant if at < @runs.size { first <= @runs[at].last }
-    invariant if coloring.spans.last() is some(span) { span.last < first }
     invariant every residue: Int {
       color_at(coloring.spans, residue)
         == if residue < first {
@@ -320,13 +317,12 @@ pub proof fn equal_exactly_when_colors_agree(a: [Stroke], b: [Stroke]) {
       prove every chain: Text, residue: Int {
         color_in(a, chain, residue) == color_in(b, chain, residue)
       } by {
+        // The form has the colors of both.
         form_keeps_colors(form, a, chain, residue)
         form_keeps_colors(form, b, chain, residue)
       }
     }
   }
-
-  if standard_form(b) is some(form) and colors_agree(a, b) { prove form.is_form_of(a) }
 }
 
 spec fn colors_agree(a: [Stroke], b: [Stroke]) -> Bool {
@@ -375,6 +371,8 @@ proof fn compare_with_form(part: Scheme, form: Scheme, strokes: [Stroke]) {
   coloring.colors_decide_the_form(part.common, form.common)
   form_has_each(part.chains, form, strokes)
   compare_chains(part.chains, form.chains)
+
+  // If both are complete, the same holds the other way around.
   if part.is_form_of(strokes) {
     form_has_each(form.chains, part, strokes)
     compare_chains(form.chains, part.chains)
@@ -390,7 +388,6 @@ proof fn form_has_each(chains: [ChainColoring], form: Scheme, strokes: [Stroke])
   } by {
     spec residue = own.coloring.spans[own.coloring.spans.size - 1].last
     prove color_at(own.coloring.spans, residue) is not none
-    prove differing_color(strokes, own.chain, residue) is not none
     prove every other in form.chains {
       if other.chain == own.chain { other == own }
     } by {
@@ -413,7 +410,6 @@ proof fn compare_chains(part: [ChainColoring], all: [ChainColoring]) {
   claim part.size < all.size or part == all
 
   top = part.last() else return
-  prove any other in all { other == top }
   rest = all[..all.size - 1]
   if top == all[all.size - 1] {
     compare_chains(part[..part.size - 1], rest)
