@@ -16,7 +16,7 @@ pub type Stage = queued | rendering(lease_end: Moment) | finished(Outcome)
 
 // The job's priority isn't stored, so it can't outlast the request that raised it.
 pub type Job {
-  pub readonly figure: Frozen<Figure>,  // Each lookup copies the job, and this can take 240 KB.
+  pub readonly figure: Frozen<Figure>,  // Each lookup copies the job, and this can take 630 KB.
   pub readonly requesters: Map<Member, Priority>,
   pub readonly stage: Stage = :queued,
   pub readonly attempt: Size = 0,  // How many times it has been handed to a renderer.
