@@ -215,7 +215,7 @@ fn run_from(layers: [Layer], first: Residue) -> Run {
   Run { first, last, top: none }
 }
 
-// The common layers, cut into runs once. Searching them again for each chain would take minutes.
+// The common layers, cut into runs once. Searching them again for each chain would be too slow.
 type Backdrop { runs: List<Run>, layers: ProofOnly<List<Layer>> }
   claim are_cut_from(@runs, @layers) and start_of(@runs, @runs.size) > max_residue
 
