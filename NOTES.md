@@ -1,7 +1,7 @@
 # Notes
 
 ## Open questions about the spec
-None.
+- If I resize a request into a picture that I've already asked for, which priority should my one remaining request have? It gets the resized request's, since the ticket says that's kept, and repeating a `REQUEST` does the same. So resizing a request at 1 onto one at 9 leaves it at 1. The other choice is the higher of the two.
 
 ## What must always hold
 1. I get the picture that I asked for. My request shares a job only with requests that give every residue of every chain the same color, and have the same structure, view and size.
@@ -12,6 +12,8 @@ None.
 6. My job isn't stuck because a renderer died.
 7. A renderer that hasn't said that it draws chains is never handed a figure with one.
 8. Once my fetch has begun I get the whole picture, whoever confirms or cancels meanwhile.
+9. Resizing changes nothing about my request but its size and perhaps its id, and changes nobody else's request.
+10. A refused `RESIZE` changes nothing, and one that got `OK` survives a crash.
 
 ## Other rules
 - Insertion codes, such as `52A`, are refused. Such a residue takes its number's color.
@@ -24,6 +26,10 @@ None.
 - A request joins a job at any stage, so one for a picture that's still kept goes straight to the inbox. Asking again is the way to retry a failed job.
 - A member has one request for a job, however often they ask, and one cancellation or confirmation ends it.
 - A job that's requeued or passed over keeps its age. Priorities are strict, so urgent jobs can hold back the others for any length of time.
+- A request that joins a job is as old as that job, and comes just after the requests that were there first. Resizing keeps that age. A job is as old as its oldest request, and `LIST` and `INBOX` go by the ages of the member's own requests.
+- Requests that shared a job before `RESIZE` existed are equally old. If they're resized apart, the job that was made first goes first.
+- A resized request leaves its job, which stays for any others, and joins or starts the job for the new size as a `REQUEST` would. So it may be `rendering` or `ready` at once, and a late picture of the old size never reaches it.
+- Resizing into a picture that I've already asked for leaves me one request, with the resized one's priority and the older one's age.
 - A job that's being rendered isn't interrupted for a more urgent one.
 - A job is dropped when its last requester leaves, even during its render. A later request starts a new job.
 - The first picture to be delivered counts, even if its renderer's lease has ended. Only the latest attempt can renew or fail a job, which it can do late if nobody has taken the job since.
