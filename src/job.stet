@@ -2,6 +2,7 @@
 import server/store
 import ./figure { Figure }
 import ./rejection { Rejection }
+import ./state { JobId }
 
 pub type Member = Text
 pub type Priority = Int where 0 <= it <= 9  // 9 is the most urgent.
@@ -14,12 +15,19 @@ pub type Reason = Text where 1 <= it.size <= max_reason_size
 pub type Outcome = ready(PictureSize) | failed(Reason)
 pub type Stage = queued | rendering(lease_end: Moment) | finished(Outcome)
 
-// The job's priority isn't stored, so it can't outlast the request that raised it.
+// A request's place in line, where the older sorts first. It's two ids: the one that dates the job
+// that the request first joined, and one from when the request was made.
+pub type Age = (JobId, JobId)
+
+// The job's priority and age aren't stored, so they can't outlast the request that they came from.
 pub type Job {
   pub readonly figure: Frozen<Figure>,  // Each lookup copies the job, and this can take 630 KB.
   pub readonly requesters: Map<Member, Priority>,
   pub readonly stage: Stage = :queued,
   pub readonly attempt: Size = 0,  // How many times it has been handed to a renderer.
+
+  // A request that isn't here is as old as the job's id.
+  pub readonly ages: Frozen<Map<Member, Age>> = Frozen.of(Map()),
 } where requesters.size > 0
 
 pub Job is store.Row
@@ -36,17 +44,36 @@ pub fn Job.priority(self) -> Priority {
   @requesters.values().max() else panic("a job has a requester")
 }
 
+// Returns the age of a member's request for this job, whose id is `id`.
+pub fn Job.age_of(self, id: JobId, member: Member) -> Age { @ages.get(member) else (id, id) }
+
+pub fn Job.age(self, id: JobId) -> Age {
+  // A job is as old as its oldest request.
+  claim every member, _ in @requesters { result <= @age_of(id, member) }
+  claim any member, _ in @requesters { result == @age_of(id, member) }
+
+  @requesters.keys().map(member => @age_of(id, member)).min() else panic("a job has a requester")
+}
+
 // A request never joins a job that has failed, so asking again is the way to retry.
 pub fn Job.has_failed(self) -> Bool { @stage is :finished(:failed(_)) }
 
-// A member has one request for a job, so asking again only changes its priority.
-pub fn Job.join(edit self, member: Member, priority: Priority) { @requesters[member] = priority }
+// A member has one request for a job, so a second gives the first its priority, and its age if
+// that's older.
+pub fn Job.join(edit self, id: JobId, member: Member, priority: Priority, age: Age) {
+  if not @requesters.has(member) or age < @age_of(id, member) {
+    @ages.edit_value(it => { it[member] = age })
+  }
+
+  @requesters[member] = priority
+}
 
 // Returns the job that the others still share, or none if there are no others.
 pub fn Job.without(self, member: Member) -> Job? {
-  var requesters = @requesters
+  var requesters = @requesters, ages = @ages
   requesters.swap_remove(member)
-  if requesters.is_empty() { none } else { Job { ..self, requesters } }
+  _ = ages.edit_value(it => it.swap_remove(member))
+  if requesters.is_empty() { none } else { Job { ..self, requesters, ages } }
 }
 
 // ## Rendering

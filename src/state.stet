@@ -2,7 +2,7 @@
 import server/saved_state
 import server/store
 import ./figure { Ability, Figure }
-import ./job { Job, Member, PictureSize, Priority, Reason }
+import ./job { Age, Job, Member, PictureSize, Priority, Reason }
 import ./rejection { Rejection }
 
 const max_requests_per_member = 1_000
@@ -16,8 +16,8 @@ data JobIndexes {
   figure: store.Index<[u8; 32]>,
   requester: store.Index<Member>,
   inbox: store.Index<Member>,
-  queue: store.Index<(Int, JobId)>,        // The most urgent job comes first, and then the oldest.
-  plain_queue: store.Index<(Int, JobId)>,  // The same, without the figures that have chains.
+  queue: store.Index<(Int, Age)>,        // The most urgent job comes first, and then the oldest.
+  plain_queue: store.Index<(Int, Age)>,  // The same, without the figures that have chains.
   lease_end: store.Due,
 }
 
@@ -41,8 +41,9 @@ JobIndexes is store.Indexes<JobId, Job> {
     add_requesters(edit @requester, job)
     match job.stage {
       :queued => {
-        @queue.add((-job.priority(), id))
-        if not job.figure.has_chains() { @plain_queue.add((-job.priority(), id)) }
+        place = (-job.priority(), job.age(id))
+        @queue.add(place)
+        if not job.figure.has_chains() { @plain_queue.add(place) }
       }
       :rendering(lease_end) => @lease_end.add(lease_end)
       :finished(_) => add_requesters(edit @inbox, job)
@@ -134,19 +135,38 @@ pub spec fn State.request_of(self, member: Member, id: JobId) -> Priority? {
   job.requesters.get(member)
 }
 
+// The age of a member's request, or none if they aren't among the job's requesters.
+spec fn State.age_of(self, member: Member, id: JobId) -> Age? {
+  job = try @jobs.row(id)
+  if job.requesters.has(member) { job.age_of(id, member) } else { none }
+}
+
 // Whether this job will make that figure, or has made it.
 spec fn State.offers(self, id: JobId, figure: Figure) -> Bool {
   @jobs.row(id) is some(job) and job.figure == figure and job.stage is not :finished(:failed(_))
 }
 
+spec fn State.has_same_request(self, before: State, member: Member, id: JobId) -> Bool {
+  @request_of(member, id) == before.request_of(member, id)
+    and @age_of(member, id) == before.age_of(member, id)
+}
+
 spec fn State.has_same_requests(self, before: State) -> Bool {
-  every member: Member, id: JobId { @request_of(member, id) == before.request_of(member, id) }
+  every member: Member, id: JobId { @has_same_request(before, member, id) }
 }
 
 spec fn State.has_same_requests_except(self, before: State, member: Member, id: JobId) -> Bool {
   every other: Member, other_id: JobId {
-    (other == member and other_id == id)
-      or @request_of(other, other_id) == before.request_of(other, other_id)
+    (other == member and other_id == id) or @has_same_request(before, other, other_id)
+  }
+}
+
+// Whether these jobs are in the order of the member's requests for them, oldest first.
+spec fn State.is_oldest_first(self, member: Member, ids: [JobId]) -> Bool {
+  every i in 1..ids.size {
+    @age_of(member, ids[i - 1]) is some(earlier)
+      and @age_of(member, ids[i]) is some(later)
+      and (earlier, ids[i - 1]) < (later, ids[i])
   }
 }
 
@@ -245,20 +265,29 @@ pub fn State.job_of(self, member: Member, id: JobId) -> Job fails Rejection {
   job
 }
 
-// Returns the ids of a member's jobs, oldest first.
+// Returns the ids of a member's jobs, oldest request first.
 pub fn State.jobs_of(self, member: Member) -> List<JobId> {
   claim every id: JobId { result.has(id) == (@request_of(member, id) is not none) }
-  claim every i in 1..result.size { result[i - 1] < result[i] }
+  claim @is_oldest_first(member, result)
 
-  @jobs.all_with_key(it => it.requester, member).keys()
+  @oldest_first(member, @jobs.all_with_key(it => it.requester, member).keys())
 }
 
-// Returns the ids of a member's finished jobs, oldest first.
+// Returns the ids of a member's finished jobs, oldest request first.
 pub fn State.inbox_of(self, member: Member) -> List<JobId> {
   claim every id: JobId { result.has(id) == @is_result_for(member, id) }
-  claim every i in 1..result.size { result[i - 1] < result[i] }
+  claim @is_oldest_first(member, result)
 
-  @jobs.all_with_key(it => it.inbox, member).keys()
+  @oldest_first(member, @jobs.all_with_key(it => it.inbox, member).keys())
+}
+
+fn State.oldest_first(self, member: Member, ids: [JobId]) -> List<JobId> {
+  places = ids.map(id => {
+    age = @jobs.read(id, job => job.age_of(id, member)) else panic("a job in an index exists")
+    (age, copy id)
+  })
+
+  places.sorted().map(place => place.1)
 }
 
 pub fn State.has_results_for(self, member: Member) -> Bool {
@@ -334,7 +363,7 @@ pub fn State.request(
   }
 
   if not shared.requesters.has(member) { @check_quota(member) }
-  _ = @jobs.update(id, job => job.join(member, priority))
+  _ = @jobs.update(id, job => job.join(id, member, priority, (shared.age(id).0, new_id)))
   id
 }
 
@@ -437,10 +466,12 @@ pub fn State.start_next(edit self, ability: Ability, lease_end: Moment) -> (JobI
     }
   }
 
-  // Among those that are as urgent, it's the one with the earliest id.
+  // Among those that are as urgent, it's the oldest, and then the one with the earliest id.
   claim every other_id: JobId {
     if result is some((id, chosen)) and (old self).jobs.row(other_id) is some(other) {
-      if is_queued_for(other, ability) and other.priority() == chosen.priority() { id <= other_id }
+      if is_queued_for(other, ability) and other.priority() == chosen.priority() {
+        (chosen.age(id), id) <= (other.age(other_id), other_id)
+      }
     }
   }
 

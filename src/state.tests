@@ -50,6 +50,22 @@ test "a job with a chain is passed over by a plain renderer, and keeps its place
   expect state.start_next(:chains, Moment.epoch())?.0 == "b"
 }
 
+test "a request that joins a job is as old as the job, behind those that were there first" {
+  var state = State {}
+  for id in ["a", "b"] { _ = state.ask("ann", 5, id) }
+  _ = state.request("bob", 5, figure_named("b"), "c")
+  _ = state.request("bob", 5, figure_named("a"), "d")
+  _ = state.request("bob", 5, figure_named("a"), "e")
+  expect state.jobs_of("bob") == ["a", "b"]
+
+  shared = state.job_of("bob", "a")
+  expect shared.age_of("a", "ann") == ("a", "a") and shared.age_of("a", "bob") == ("a", "d")
+
+  // The job keeps its place when the member who started it leaves.
+  state.withdraw("ann", "a")
+  expect state.start_next(:plain, Moment.epoch())?.0 == "a"
+}
+
 test "a job goes only when its last requester does" {
   var state = State {}
   for member in ["ann", "ann", "bob"] { _ = state.ask(member, 1, "a") }
