@@ -36,6 +36,11 @@ pub fn Job.new(figure: Figure, member: Member, priority: Priority) -> Job {
   Job { figure: Frozen.of(figure), requesters: Map.of_pairs([(member, priority)]) }
 }
 
+// Returns a new job for a request that has already been waiting.
+pub fn Job.with_age(figure: Figure, member: Member, priority: Priority, age: Age) -> Job {
+  Job { ..Job(figure, member, priority), ages: Frozen.of(Map.of_pairs([(member, age)])) }
+}
+
 pub fn Job.priority(self) -> Priority {
   // Nobody who's waiting asked for more, and somebody who's waiting asked for this much.
   claim every _, asked in @requesters { asked <= result }

@@ -15,6 +15,7 @@ pub type Rejection =
   | missing     // The caller has no such job.
   | quota       // The member has too many open requests.
   | stale       // That isn't the job's latest attempt, so another renderer may have it.
+  | started     // The job is being rendered, so it's too late to resize.
   | finished    // The job already has a result.
   | unfinished  // The job has no result yet.
   | failed      // The job has no picture, because its renderer gave up.

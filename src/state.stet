@@ -1,7 +1,7 @@
 // The saved jobs, and every way to change them. A change that's rejected is discarded whole.
 import server/saved_state
 import server/store
-import ./figure { Ability, Figure }
+import ./figure { Ability, Figure, Pixels }
 import ./job { Age, Job, Member, PictureSize, Priority, Reason }
 import ./rejection { Rejection }
 
@@ -357,14 +357,54 @@ pub fn State.request(
 
   (id, shared) = @job_for(figure) else {
     @check_quota(member)
-    if @leftovers.has(new_id) { panic("no id is used twice") }
-    @jobs.insert(new_id, Job(figure, member, priority))
+    @add_job(new_id, Job(figure, member, priority))
     return new_id
   }
 
   if not shared.requesters.has(member) { @check_quota(member) }
   _ = @jobs.update(id, job => job.join(id, member, priority, (shared.age(id).0, new_id)))
   id
+}
+
+// Moves a member's request to the job for the same figure at another size, and returns that job's
+// id, which is `new_id` if there wasn't one. The old job is never edited to fit, since others may
+// share it, and a renderer whose lease has ended may yet deliver its picture.
+pub fn State.resize(
+  edit self,
+  member: Member,
+  id: JobId,
+  width: Pixels,
+  height: Pixels,
+  new_id: JobId,
+) -> JobId fails Rejection {
+  current = @job_of(member, id)
+  match current.stage {
+    :queued => {}
+    :rendering(_) => fail Rejection.started
+    :finished(_) => fail Rejection.finished
+  }
+
+  if current.figure.width == width and current.figure.height == height { return id }
+
+  match current.without(member) {
+    some(job) => @jobs.put(id, job)
+    none => @jobs.remove(id)
+  }
+
+  figure = Figure { ..current.figure.value, width, height }
+  (priority, age) = (current.requesters[member], current.age_of(id, member))
+  (shared_id, _) = @job_for(figure) else {
+    @add_job(new_id, Job.with_age(figure, member, priority, age))
+    return new_id
+  }
+
+  _ = @jobs.update(shared_id, job => job.join(shared_id, member, priority, age))
+  shared_id
+}
+
+fn State.add_job(edit self, id: JobId, take job: Job) {
+  if @leftovers.has(id) { panic("no id is used twice") }
+  @jobs.insert(id, job)
 }
 
 fn State.check_quota(self, member: Member) fails Rejection {

@@ -211,9 +211,11 @@ const meanings_with_chains = [3, 4]
 // A step names a job by its place in the order of creation. It may not exist yet, or any longer.
 type Pick = Int where 0 <= it <= 3
 type Attempt = Int where 0 <= it <= 2
+type Width = Int where 8 <= it <= 10
 
 type Step =
-  | request(Person, Priority, Spelling)
+  | request(Person, Priority, Spelling, Width)
+  | resize(Person, Pick, Width)
   | cancel(Person, Pick)
   | confirm(Person, Pick)
   | start(Ability)
@@ -223,8 +225,12 @@ type Step =
   | give_up(Pick, Attempt)
 
 type Status = queued | rendering | ready | failed
-data ModelJob { meaning: Int, status: Status = :queued, attempt: Int = 0 }
-data ModelRequest { person: Person, job: Int, priority: Int }
+data ModelJob { meaning: Int, width: Int, status: Status = :queued, attempt: Int = 0 }
+
+// `since` is the number of the job that its age dates from.
+data ModelRequest { person: Person, job: Int, priority: Int, since: Int }
+
+// The requests stand in one line, oldest first.
 data Model { jobs: List<ModelJob> = [], requests: List<ModelRequest> = [] }
 
 fn id_of(job: Int) -> JobId { "job{job.zero_pad(6)}" }
@@ -245,20 +251,42 @@ fn Model.remove_request(edit self, person: Person, job: Int) -> Bool {
   @requests.size < count
 }
 
+// Returns the job that makes this picture, and starts one if there's none.
+fn Model.job_for(edit self, meaning: Int, width: Int) -> Int {
+  for job, made in @jobs {
+    is_same = made.meaning == meaning and made.width == width
+    if is_same and @is_wanted(job) and made.status is not :failed { return job }
+  }
+
+  @jobs.push(ModelJob { meaning, width })
+  @jobs.size - 1
+}
+
+// If the person now has two requests for the job, only the older stays.
+fn Model.keep_one_request(edit self, person: Person, job: Int, priority: Int) {
+  at = @requests.find_where(it => it.person == person and it.job == job) else panic("none")
+  kept = ModelRequest { ..@requests[at], priority }
+  _ = @remove_request(person, job)
+  @requests.insert(at, kept)
+}
+
 // Returns the id of the job that the step acted on, or none if it did nothing.
 fn Model.apply(edit self, step: Step) -> JobId? {
-  all_jobs = List.filled_by(@jobs.size, job => job)
   match step {
-    :request(person, priority, spelling) => {
-      job = all_jobs.find_where(other => {
-        @is_wanted(other)
-          and @jobs[other].meaning == spelling.meaning
-          and @jobs[other].status is not :failed
-      }) else @jobs.size
-
-      if job == @jobs.size { @jobs.push(ModelJob { meaning: spelling.meaning }) }
-      _ = @remove_request(person, job)
-      @requests.push(ModelRequest { person, job, priority })
+    :request(person, priority, spelling, width) => {
+      job = @job_for(spelling.meaning, width)
+      since = @requests.first_where(it => it.job == job)?.since else job
+      @requests.push(ModelRequest { person, job, priority, since })
+      @requests.sort_by(it => it.since)
+      @keep_one_request(person, job, priority)
+      id_of(job)
+    }
+    :resize(person, from, width) => {
+      at = try @requests.find_where(it => it.person == person and it.job == from)
+      if @jobs[from].status is not :queued { return none }
+      job = @job_for(@jobs[from].meaning, width)
+      @requests[at].job = job
+      @keep_one_request(person, job, @requests[at].priority)
       id_of(job)
     }
     :cancel(person, job) => if @remove_request(person, job) { id_of(job) } else { none }
@@ -266,8 +294,9 @@ fn Model.apply(edit self, step: Step) -> JobId? {
       if not @is_open(job) and @remove_request(person, job) { id_of(job) } else { none }
     }
     :start(ability) => {
-      queue = all_jobs
-        .filter(job => @is_wanted(job) and @jobs[job].status is :queued)
+      queue = @requests
+        .map(it => it.job)
+        .filter(job => @jobs[job].status is :queued)
         .filter(job => ability is :chains or not meanings_with_chains.has(@jobs[job].meaning))
       job = try queue.sorted_by(job => -@urgency(job)).first()
       @jobs[job].attempt += 1
@@ -292,10 +321,11 @@ fn Model.move(edit self, job: Int, status: Status, is_allowed: Bool) -> JobId? {
 
 fn State.apply(edit self, step: Step, new_id: JobId) -> JobId? {
   match step {
-    :request(person, priority, spelling) => {
-      wanted = figure.parse("1ubq front 8x6 {spelling.ranges}".words().list())
+    :request(person, priority, spelling, width) => {
+      wanted = figure.parse("1ubq front {width}x6 {spelling.ranges}".words().list())
       return @request(person.name, priority, wanted, new_id)
     }
+    :resize(person, job, width) => return @resize(person.name, id_of(job), width, 6, new_id)
     :start(ability) => return @start_next(ability, Moment.epoch())?.0
     :cancel(person, job) => {
       @withdraw(person.name, id_of(job))
@@ -326,11 +356,14 @@ fn State.apply(edit self, step: Step, new_id: JobId) -> JobId? {
 }
 
 fn expect_same_view(state: State, model: Model, person: Person) {
-  own = model.requests.filter(it => it.person == person).sorted_by(it => it.job)
+  own = model.requests.filter(it => it.person == person)
   expect state.jobs_of(person.name).map(id => {
     job = state.job_of(person.name, id)
-    "{id} {job.requesters[person.name]} {job.priority()}"
-  }) == own.map(it => "{id_of(it.job)} {it.priority} {model.urgency(it.job)}")
+    "{id} {job.requesters[person.name]} {job.priority()} {job.figure.width}"
+  })
+    == own.map(
+      it => "{id_of(it.job)} {it.priority} {model.urgency(it.job)} {model.jobs[it.job].width}"
+    )
 
   expect state.inbox_of(person.name)
     == own.filter(it => not model.is_open(it.job)).map(it => id_of(it.job))
@@ -342,11 +375,21 @@ fn expect_same_view(state: State, model: Model, person: Person) {
   }
 }
 
-test "the State agrees with the model" (steps: List<Step>) {
+fn expect_agreement(steps: [Step]) {
   var state = State {}, model = Model {}
-  for step in steps {
-    actual = state.apply(step, id_of(model.jobs.size)) catch _ { none }
-    expect actual == model.apply(step)
+  for turn, step in steps {
+    job_count = model.jobs.size
+    expected = model.apply(step)
+
+    // Each step has a later id than the one before, whether or not it starts a job.
+    new_id = if model.jobs.size > job_count {
+      id_of(job_count)
+    } else {
+      "{id_of(job_count - 1)}+{turn.zero_pad(6)}"
+    }
+
+    actual = state.apply(step, new_id) catch _ { none }
+    expect actual == expected
     for person in Person.all { expect_same_view(state, model, person) }
 
     wanted = Set.of(model.requests.map(it => it.job))
@@ -359,4 +402,27 @@ test "the State agrees with the model" (steps: List<Step>) {
     expect state.jobs.size() == wanted.size
     expect state.pieces.size() == wanted.count(job => model.jobs[job].status is :ready)
   }
+}
+
+test "the State agrees with the model" (steps: List<Step>) { expect_agreement(steps) }
+
+// Random steps seldom resize one job into another, so these begin with jobs that are shared and
+// differ only in size. They're all as urgent, and the queue is emptied to show its order.
+test "the State agrees with the model as shared jobs are resized" (
+  moves: List<(Person, Pick, Width, Bool)>,
+) {
+  var steps: List<Step> = [
+    :request(:ann, 5, :whole, 8),
+    :request(:cy, 5, :gapped, 8),
+    :request(:bob, 5, :whole, 9),
+    :request(:bob, 5, :whole, 8),
+    :request(:cy, 5, :whole, 8),
+  ]
+  for (person, job, width, is_resize) in moves {
+    steps.push(
+      if is_resize { :resize(person, job, width) } else { :request(person, 5, :whole, width) }
+    )
+  }
+
+  expect_agreement(steps + List.filled(6, Step.start(:plain)))
 }
