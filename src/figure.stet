@@ -66,7 +66,7 @@ fn parse_structure(word: Str) -> Name? {
   if is_pdb_id { Name.of(word.upper_ascii()) } else { Name.of(word) }
 }
 
-fn parse_size(word: Str) -> (Pixels, Pixels)? {
+pub fn parse_size(word: Str) -> (Pixels, Pixels)? {
   claim if result is some((width, height)) { notation.spells_size(word, width, height) }
   claim every width: Pixels, height: Pixels {
     if notation.spells_size(word, width, height) { result == (width, height) }

@@ -403,6 +403,7 @@ test "at every stage, someone else's job looks like one that doesn't exist" {
 
     for outsider in ["bob", "cy"] {
       for command in ["LIST", "INBOX"] { expect send(outsider, command) == "OK 0" }
+      expect send(outsider, "RESIZE {id} 16x12") == "ERR missing"
       for command in ["SHOW", "FETCH", "CONFIRM", "CANCEL"] {
         expect send(outsider, "{command} {id}") == "ERR missing"
         expect send(outsider, "{command} {"0".repeat(32)}") == "ERR missing"
@@ -594,6 +595,127 @@ test "of two jobs that arrive at once, the plain renderer never gets the one wit
       expect reply == "OK {chained} 1 60 m front 8x6 A:1..1=#ff0000"
       expect receive("gpu1") == "OK {plain} 1 60 m front 8x6"
     }
+  })
+}
+
+// ## Resizing
+
+// Returns the request's id afterward.
+fn resize(member: Str, id: Str, size: Str) -> Text {
+  reply = send(member, "RESIZE {id} {size}")
+  expect reply.starts_with("OK ")
+  reply.trim_prefix("OK ")
+}
+
+// Takes every queued job, and expects these figures in this order.
+fn expect_queue(figures: [Str]) {
+  for figure in figures { expect send("gpu1", "TAKE").ends_with(" 1 60 {figure}") }
+  expect send("gpu1", "TAKE") == "NONE"
+}
+
+test "a resized request keeps all but its size" {
+  with_server(() => {
+    first = request("ann", "4 4hhb front 800x600 1..141=#ccc A:87=#f00")
+    id = resize("ann", first, "2400x1800")
+    figure = "4HHB front 2400x1800 1..141=#cccccc A:87..87=#ff0000"
+    expect send("ann", "LIST") == "OK 1\n{id} queued 4 4 4HHB front 2400x1800"
+    expect send("ann", "SHOW {id}") == "OK {figure}"
+    expect send("gpu1", "TAKE") == "NONE"
+    expect send("gpu1", "TAKE CHAINS") == "OK {id} 1 60 {figure}"
+    expect deliver("gpu1", id, "png\n") == "OK"
+    expect send("ann", "INBOX") == "OK 1\n{id} ready 4HHB front 2400x1800 4"
+  })
+}
+
+test "a resized request keeps its place in the queue, the list and the inbox" {
+  with_server(() => {
+    first = request("ann", "5 1UBQ front 800x600")
+    side = request("ann", "5 1UBQ side 800x600")
+    _ = request("bob", "5 1UBQ top 800x600")
+    front = resize("ann", resize("ann", first, "1600x1200"), "0640x480")
+    if each(false, true) { cut_power_and_restart() }
+
+    expect send("ann", "LIST")
+      == "OK 2\n{front} queued 5 5 1UBQ front 640x480\n{side} queued 5 5 1UBQ side 800x600"
+    expect_queue(["1UBQ front 640x480", "1UBQ side 800x600", "1UBQ top 800x600"])
+
+    for id in [side, front] { expect deliver("gpu1", id, "png") == "OK" }
+    expect send("ann", "INBOX")
+      == "OK 2\n{front} ready 1UBQ front 640x480 3\n{side} ready 1UBQ side 800x600 3"
+  })
+}
+
+test "a RESIZE that's refused, or gives the same size, changes nothing" {
+  with_server(() => {
+    id = request("ann", "5 1UBQ front 800x600")
+    turns: List<(Text, Text, Text)> = [
+      ("ann", "RESIZE", "ERR arguments"),
+      ("ann", "RESIZE {id}", "ERR arguments"),
+      ("ann", "RESIZE {id} 8x6 1=#f00", "ERR arguments"),
+      ("ann", "RESIZE {id} 0x600", "ERR size"),
+      ("ann", "RESIZE {id} 32769x1", "ERR size"),
+      ("ann", "RESIZE {id} 800X600", "ERR size"),
+      ("ann", "RESIZE {id} 800", "ERR size"),
+      ("bob", "RESIZE {id} 8x6", "ERR missing"),
+      ("bob", "RESIZE {id} 0x0", "ERR size"),
+      ("ann", "RESIZE {id} 800x600", "OK {id}"),
+    ]
+    for (member, line, reply) in turns {
+      expect send(member, line) == reply
+      expect send("ann", "LIST") == "OK 1\n{id} queued 5 5 1UBQ front 800x600"
+    }
+
+    _ = resize("ann", id, "32768x32768")
+    expect_queue(["1UBQ front 32768x32768"])
+  })
+}
+
+test "a job that has started or finished can't be resized" {
+  with_server(() => {
+    id = request("ann", "5 1UBQ front 800x600")
+    _ = send("gpu1", "TAKE")
+    for size in ["8x6", "800x600"] { expect send("ann", "RESIZE {id} {size}") == "ERR started" }
+    expect send("gpu1", "RENEW {id} 1") == "OK 60"
+
+    expect deliver("gpu1", id, "png") == "OK"
+    expect send("ann", "RESIZE {id} 8x6") == "ERR finished"
+    expect has_picture("ann", id, "png")
+
+    failed = request("ann", "5 1UBQ side 800x600")
+    _ = send("gpu1", "TAKE")
+    expect send("gpu1", "FAIL {failed} 1 oops") == "OK"
+    expect send("ann", "RESIZE {failed} 8x6") == "ERR finished"
+  })
+}
+
+test "a member at their quota can resize, and that survives a power loss" {
+  set_time_limit(120s)
+  with_server(() => {
+    ids = List.filled_by(1_000, i => request("ann", "1 m{i + 1} front 8x6"))
+    id = resize("ann", ids[0], "16x12")
+    cut_power_and_restart()
+
+    list = send("ann", "LIST")
+    expect list.starts_with("OK 1000\n{id} queued 1 1 m1 front 16x12\n")
+    expect list.lines().size == 1 + 1_000
+    expect send("gpu1", "TAKE") == "OK {id} 1 60 m1 front 16x12"
+
+    // Joining someone else's job isn't a further request either.
+    shared = request("bob", "1 m2 front 16x12")
+    expect resize("ann", ids[1], "16x12") == shared
+  })
+}
+
+test "the most detailed figure keeps all its ranges when it's resized" {
+  with_server(() => {
+    chains = List.filled_by(100, i => "{i + 1}:*=#f00").join(" ")
+    stripes = List.filled_by(98, i => "{2 * i + 2}=#00f").join(" ")
+    first = request("ann", "5 {hemoglobin} {chains} {stripes} X,Y:1=#0f0")
+    ranges = copy send("ann", "SHOW {first}").trim_prefix("OK {hemoglobin} ")
+    expect ranges.words().count() == 10_000
+
+    id = resize("ann", first, "1600x1200")
+    expect send("ann", "SHOW {id}") == "OK 4HHB front 1600x1200 {ranges}"
   })
 }
 

@@ -40,6 +40,13 @@ pub fn respond(edit connection: listener.Connection, member: Member, command: Me
 
       "OK {id}"
     }
+    :resize(id, width, height) => {
+      resized_id = database.change(rules.no_caller(), (state, tx) => {
+        state.resize(member, id, width, height, tx.new_id())
+      })
+
+      "OK {resized_id}"
+    }
     :cancel(id) => {
       database.change(rules.no_caller(), (state, tx) => {
         tx.allow_when_full()

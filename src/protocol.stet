@@ -1,6 +1,6 @@
 // Parses a line into a command.
 import ./access { Role }
-import ./figure { Ability, Figure }
+import ./figure { Ability, Figure, Pixels }
 import ./job { PictureSize, Priority, Reason }
 import ./notation
 import ./rejection { Rejection }
@@ -11,6 +11,7 @@ const max_wait_seconds = 3_600
 
 pub type MemberCommand =
   | request(Priority, Figure)
+  | resize(JobId, width: Pixels, height: Pixels)
   | cancel(JobId)
   | list
   | show(JobId)
@@ -51,6 +52,11 @@ pub fn parse_member_command(line: [u8]) -> MemberCommand fails Rejection {
   match words {
     ["REQUEST", priority, ..] =>
       :request(parse_priority(priority) else fail Rejection.priority, figure.parse(words[2..]))
+    ["RESIZE", id, size] => {
+      // A bad size is reported ahead of a bad id.
+      (width, height) = figure.parse_size(size) else fail Rejection.size
+      :resize(parse_id(id), width, height)
+    }
     ["CANCEL", id] => :cancel(parse_id(id))
     ["LIST"] => :list
     ["SHOW", id] => :show(parse_id(id))
@@ -58,7 +64,7 @@ pub fn parse_member_command(line: [u8]) -> MemberCommand fails Rejection {
     ["INBOX", seconds] => :inbox(parse_wait(seconds))
     ["FETCH", id] => :fetch(parse_id(id))
     ["CONFIRM", id] => :confirm(parse_id(id))
-    ["REQUEST" | "CANCEL" | "LIST" | "SHOW" | "INBOX" | "FETCH" | "CONFIRM", ..] =>
+    ["REQUEST" | "RESIZE" | "CANCEL" | "LIST" | "SHOW" | "INBOX" | "FETCH" | "CONFIRM", ..] =>
       fail Rejection.arguments
     else => fail Rejection.unknown
   }

@@ -7,6 +7,9 @@ test "a member's malformed command is refused with the word for what's wrong" {
     ("REQUEST", :arguments),
     ("REQUEST 5 1ubq front", :arguments),
     ("REQUEST -1 1ubq front 8x6", :priority),
+    ("RESIZE nonsense 0x0 more", :arguments),
+    ("RESIZE nonsense 0x0", :size),
+    ("RESIZE nonsense 8x6", :missing),
     ("LIST all", :arguments),
     ("CONFIRM {some_id} {some_id}", :arguments),
     ("FETCH {some_id}0", :missing),
