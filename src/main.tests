@@ -719,6 +719,171 @@ test "the most detailed figure keeps all its ranges when it's resized" {
   })
 }
 
+test "resizing a shared job's request leaves the others' as they were" {
+  with_server(() => {
+    shared = request("ann", "2 m front 8x6")
+    _ = request("bob", "7 m front 8x6")
+    _ = request("cy", "5 n front 8x6")
+
+    id = resize("bob", shared, "16x12")
+    expect send("ann", "LIST") == "OK 1\n{shared} queued 2 2 m front 8x6"
+    expect send("bob", "LIST") == "OK 1\n{id} queued 7 7 m front 16x12"
+    expect send("bob", "CANCEL {shared}") == "ERR missing"
+    expect_queue(["m front 16x12", "n front 8x6", "m front 8x6"])
+  })
+}
+
+test "when a shared job is split, whoever asked first goes first" {
+  with_server(() => {
+    shared = request("ann", "5 m front 8x6")
+    _ = request("cy", "5 n front 8x6")
+    _ = request("bob", "5 m front 8x6")
+    _ = resize("bob", shared, "16x12")
+    _ = resize("ann", shared, "32x24")
+    expect_queue(["m front 32x24", "m front 16x12", "n front 8x6"])
+  })
+}
+
+test "a request that's resized into a later job lends it its age, and no list is reordered" {
+  with_server(() => {
+    first = request("ann", "5 m front 8x6")
+    between = request("ann", "5 n front 8x6")
+    _ = request("bob", "5 n front 8x6")
+    later = request("bob", "5 m front 16x12")
+    bobs_list = send("bob", "LIST")
+
+    expect resize("ann", first, "16x12") == later
+    expect send("ann", "LIST")
+      == "OK 2\n{later} queued 5 5 m front 16x12\n{between} queued 5 5 n front 8x6"
+    expect send("bob", "LIST") == bobs_list
+    if each(true, false) {
+      expect_queue(["m front 16x12", "n front 8x6"])
+    } else {
+      _ = resize("ann", later, "8x6")
+      expect_queue(["m front 8x6", "n front 8x6", "m front 16x12"])
+    }
+  })
+}
+
+test "a resized request joins the new size's job at any stage, unless that has failed" {
+  with_server(() => {
+    other = request("bob", "7 m front 16x12")
+    stage = each("queued", "rendering", "ready", "failed")
+    if stage != "queued" { _ = send("gpu1", "TAKE") }
+    if stage == "ready" { expect deliver("gpu1", other, "png") == "OK" }
+    if stage == "failed" { expect send("gpu1", "FAIL {other} 1 oops") == "OK" }
+
+    id = resize("ann", request("ann", "2 m front 8x6"), "16x12")
+    if stage == "failed" {
+      expect id != other and send("ann", "LIST") == "OK 1\n{id} queued 2 2 m front 16x12"
+    } else {
+      expect id == other and send("ann", "LIST") == "OK 1\n{id} {stage} 2 7 m front 16x12"
+    }
+
+    expect send("bob", "LIST") == "OK 1\n{other} {stage} 7 7 m front 16x12"
+    if stage == "rendering" { expect send("gpu1", "RENEW {id} 1") == "OK 60" }
+    if stage == "ready" { expect has_picture("ann", id, "png") }
+    expect_queue(if stage is "queued" | "failed" { ["m front 16x12"] } else { [] })
+  })
+}
+
+test "resizing into one's own other request leaves one, in the older one's place" {
+  with_server(() => {
+    older = request("ann", "2 m front 8x6")
+    between = request("ann", "5 n front 8x6")
+    newer = request("ann", "7 m front 16x12")
+    (from, size, to, priority) = each((older, "16x12", newer, 2), (newer, "8x6", older, 7))
+    expect resize("ann", from, size) == to
+    expect send("ann", "LIST")
+      == "OK 2\n{to} queued {priority} {priority} m front {size}\n{between} queued 5 5 n front 8x6"
+  })
+}
+
+test "a late picture of the old size never reaches a resized request" {
+  with_server(() => {
+    first = request("ann", "5 m front 8x6")
+    is_shared = each(false, true)
+    if is_shared { _ = request("bob", "5 m front 8x6") }
+    _ = send("gpu1", "TAKE")
+    wait(61s)
+
+    id = resize("ann", first, "16x12")
+    expect deliver("gpu1", first, "small") == if is_shared { "OK" } else { "ERR missing" }
+    expect send("ann", "LIST") == "OK 1\n{id} queued 5 5 m front 16x12"
+    expect_queue(["m front 16x12"])
+    if is_shared { expect has_picture("bob", first, "small") }
+  })
+}
+
+test "a waiting member hears of a picture that their resized request has found" {
+  with_server(() => {
+    kept = request("bob", "5 m front 16x12")
+    expect deliver("gpu1", kept, "png") == "OK"
+    first = request("ann", "5 m front 8x6")
+    expect send("ann's laptop", "MEMBER {token_of("ann")}") == "OK ann"
+    expect send("ann's laptop", "INBOX 600") == ""
+    _ = resize("ann", first, "16x12")
+    expect receive("ann's laptop") == "OK 1\n{kept} ready m front 16x12 3"
+  })
+}
+
+test "a resize that races a renderer is either refused or rendered" {
+  with_server(() => {
+    first = request("ann", "5 m front 8x6")
+    (reply, taken) = simulate(only: [], () => {
+      tasks.all(() => send("ann", "RESIZE {first} 16x12"), () => send("gpu1", "TAKE"))
+    })
+
+    if reply == "ERR started" {
+      expect taken == "OK {first} 1 60 m front 8x6"
+    } else {
+      expect taken == "{reply} 1 60 m front 16x12"
+    }
+
+    expect_queue([])
+  })
+}
+
+test "members who resize to one size at once share one job" {
+  with_server(() => {
+    firsts = members.map(name => (name, request(name, "5 m front 8x6")))
+    ids = simulate(only: [], () => tasks.map(firsts, ((name, id)) => resize(name, id, "16x12")))
+    expect Set.of(ids).size == 1
+    expect_queue(["m front 16x12"])
+  })
+}
+
+test "whatever fails, a request has one size or the other, and an acknowledged resize is kept" {
+  with_server(() => {
+    shared = request("ann", "5 m front 8x6")
+    _ = request("bob", "5 m front 8x6")
+    reply = simulate(() => send("ann", "RESIZE {shared} 16x12"))
+    reconnect_everyone()
+
+    retry = send("ann", "RESIZE {shared} 16x12")
+    if reply.starts_with("OK") { expect retry == "ERR missing" }
+    if reply == "ERR busy" { expect retry.starts_with("OK ") }
+
+    cut_power_and_restart()
+    id = request("cy", "5 m front 16x12")
+    if reply.starts_with("OK") { expect reply == "OK {id}" }
+    expect send("ann", "LIST") == "OK 1\n{id} queued 5 5 m front 16x12"
+    expect send("bob", "LIST") == "OK 1\n{shared} queued 5 5 m front 8x6"
+  })
+}
+
+test "while the store is full, a resize is refused and changes nothing" {
+  with_server(() => {
+    id = request("ann", "5 m front 8x6")
+    _ = request("bob", "5 m front 8x6")
+    use_up_disk_space()
+    expect send("ann", "RESIZE {id} 16x12") == "ERR busy"
+    expect send("ann", "RESIZE {id} 8x6") == "OK {id}"
+    expect send("cy", "RESIZE {id} 16x12") == "ERR missing"
+    expect send("ann", "LIST") == "OK 1\n{id} queued 5 5 m front 8x6"
+  })
+}
+
 // ## Timeouts
 
 // Expects the server to close a silent connection after this long, and to send nothing.

@@ -42,7 +42,7 @@ pub fn respond(edit connection: listener.Connection, member: Member, command: Me
     }
     :resize(id, width, height) => {
       resized_id = database.change(rules.no_caller(), (state, tx) => {
-        state.resize(member, id, width, height, tx.new_id())
+        state.resize(member, id, width, height, () => tx.new_id())
       })
 
       "OK {resized_id}"

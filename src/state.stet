@@ -367,15 +367,15 @@ pub fn State.request(
 }
 
 // Moves a member's request to the job for the same figure at another size, and returns that job's
-// id, which is `new_id` if there wasn't one. The old job is never edited to fit, since others may
-// share it, and a renderer whose lease has ended may yet deliver its picture.
+// id, which is a new one if there was no such job. The old job is never edited to fit, since others
+// may share it, and a renderer whose lease has ended may yet deliver its picture.
 pub fn State.resize(
   edit self,
   member: Member,
   id: JobId,
   width: Pixels,
   height: Pixels,
-  new_id: JobId,
+  make_id: fn() -> JobId,  // Making one is a write, which a full store would refuse.
 ) -> JobId fails Rejection {
   current = @job_of(member, id)
   match current.stage {
@@ -394,6 +394,7 @@ pub fn State.resize(
   figure = Figure { ..current.figure.value, width, height }
   (priority, age) = (current.requesters[member], current.age_of(id, member))
   (shared_id, _) = @job_for(figure) else {
+    new_id = make_id()
     @add_job(new_id, Job.with_age(figure, member, priority, age))
     return new_id
   }

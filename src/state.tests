@@ -325,7 +325,7 @@ fn State.apply(edit self, step: Step, new_id: JobId) -> JobId? {
       wanted = figure.parse("1ubq front {width}x6 {spelling.ranges}".words().list())
       return @request(person.name, priority, wanted, new_id)
     }
-    :resize(person, job, width) => return @resize(person.name, id_of(job), width, 6, new_id)
+    :resize(person, job, width) => return @resize(person.name, id_of(job), width, 6, () => new_id)
     :start(ability) => return @start_next(ability, Moment.epoch())?.0
     :cancel(person, job) => {
       @withdraw(person.name, id_of(job))

@@ -136,6 +136,27 @@ def render_most_detailed_figure():
     assert renderer.ask("TAKE CHAINS") == f"{job} 1 600 {figure}"
 
 
+def resize_most_detailed_figure():
+    """Many members resize it at once, each to a size of their own, and then all to one size."""
+    chains = " ".join(f"{chain}:*=#f00" for chain in range(1_000, 1_100))
+    stripes = " ".join(f"{-999_999_000 + 2 * i}=#00f" for i in range(98))
+    members = [Client("MEMBER", name) for name in MEMBERS[2:]]
+    request = f"REQUEST 0 4HHB top 8x6 {chains} {stripes} X,Y:1=#0f0"
+    jobs = [member.ask(request) for member in members]
+    ranges = members[0].ask(f"SHOW {jobs[0]}").split()[3:]
+    assert len(ranges) == 10_000
+
+    for sizes in [[f"{1_600 + i}x1200" for i in range(len(members))], ["8x6"] * len(members)]:
+        start = time.monotonic()
+        for member, job, size in zip(members, jobs, sizes):
+            member.socket.sendall(f"RESIZE {job} {size}\n".encode())
+        jobs = [member.read_line().removeprefix("OK ") for member in members]
+        assert time.monotonic() - start < 2
+        assert len(set(jobs)) == len(set(sizes))
+        for member, job, size in zip(members, jobs, sizes):
+            assert member.ask(f"SHOW {job}").split() == ["4HHB", "top", size, *ranges]
+
+
 def send_longest_line():
     member = Client("MEMBER", MEMBERS[1])
     assert member.send("LIST".ljust(MAX_LINE_SIZE)) == "OK 0"
@@ -155,6 +176,7 @@ def main():
         answer_costly_requests()
         list_during_costly_requests()
         render_most_detailed_figure()
+        resize_most_detailed_figure()
         send_longest_line()
         process.terminate()
         assert process.wait(timeout=10) == 0
