@@ -18,6 +18,10 @@ pub fn respond(edit connection: listener.Connection, member: Member, command: Me
     who == member and command == :request(priority, figure)
   }
 
+  claim before State.resize(_, who, id, width, height, _) {
+    who == member and command == :resize(id, width, height)
+  }
+
   claim before State.withdraw(_, who, id) {
     who == member and (command == :cancel(id) or command == :confirm(id))
   }

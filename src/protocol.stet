@@ -48,6 +48,14 @@ pub fn parse_member_command(line: [u8]) -> MemberCommand fails Rejection {
     }
   }
 
+  // A resize has the id and the size that its line spells.
+  claim if succeeds and result is :resize(id, width, height) {
+    line.utf8() is some(text)
+      and text.words().list() is ["RESIZE", named, size]
+      and id == named
+      and notation.spells_size(size, width, height)
+  }
+
   words = (line.utf8() else fail Rejection.unknown).words().list()
   match words {
     ["REQUEST", priority, ..] =>

@@ -16,8 +16,8 @@ data JobIndexes {
   figure: store.Index<[u8; 32]>,
   requester: store.Index<Member>,
   inbox: store.Index<Member>,
-  queue: store.Index<(Int, Age)>,        // The most urgent job comes first, and then the oldest.
-  plain_queue: store.Index<(Int, Age)>,  // The same, without the figures that have chains.
+  queue: store.Index<(Int, Age, JobId)>,  // The most urgent job comes first, and then the oldest.
+  plain_queue: store.Index<(Int, Age, JobId)>,  // The same, without the figures that have chains.
   lease_end: store.Due,
 }
 
@@ -41,7 +41,7 @@ JobIndexes is store.Indexes<JobId, Job> {
     add_requesters(edit @requester, job)
     match job.stage {
       :queued => {
-        place = (-job.priority(), job.age(id))
+        place = (-job.priority(), job.age(id), id)
         @queue.add(place)
         if not job.figure.has_chains() { @plain_queue.add(place) }
       }
@@ -282,12 +282,31 @@ pub fn State.inbox_of(self, member: Member) -> List<JobId> {
 }
 
 fn State.oldest_first(self, member: Member, ids: [JobId]) -> List<JobId> {
+  proved require every id in ids { @request_of(member, id) is not none }
+  proved require every i in 0..ids.size, j in 0..i { ids[j] != ids[i] }
+
+  claim every id: JobId { result.has(id) == ids.has(id) }
+  claim @is_oldest_first(member, result)
+
   places = ids.map(id => {
     age = @jobs.read(id, job => job.age_of(id, member)) else panic("a job in an index exists")
     (age, copy id)
   })
 
-  places.sorted().map(place => place.1)
+  prove every i in 0..ids.size {
+    places[i].1 == ids[i] and @age_of(member, ids[i]) == places[i].0
+  }
+
+  spec unsorted = places
+  sorted = places.sorted()
+  prove is_permutation(sorted, unsorted)
+  prove every place in sorted { @age_of(member, place.1) == place.0 }
+  prove every place in sorted { ids.has(place.1) }
+  prove every i in 0..ids.size { sorted.has(unsorted[i]) }
+  prove unsorted.all_distinct(place => place.1)
+  proof permutation_distinct(sorted, unsorted, place => place.1)
+  prove every i in 1..sorted.size { sorted[i - 1] < sorted[i] }
+  sorted.map(place => place.1)
 }
 
 pub fn State.has_results_for(self, member: Member) -> Bool {
@@ -377,6 +396,61 @@ pub fn State.resize(
   height: Pixels,
   make_id: fn() -> JobId,  // Making one is a write, which a full store would refuse.
 ) -> JobId fails Rejection {
+  spec before = old self
+  spec is_own = before.request_of(member, id) is not none
+  spec stage = before.jobs.row(id)?.stage
+
+  // Nothing but a wrong id or stage is refused, and a refusal changes nothing.
+  claim succeeds == (is_own and stage is some(:queued))
+  claim if not is_own { fails Rejection.missing }
+  claim if is_own and stage is some(:rendering(_)) { fails Rejection.started }
+  claim if is_own and stage is some(:finished(_)) { fails Rejection.finished }
+  claim if fails { identical(self, before) }
+
+  // The member is left waiting for the same figure at the new size, and no longer at the old one.
+  claim if succeeds and before.jobs.row(id) is some(was) {
+    @offers(result, Figure { ..was.figure.value, width, height })
+  }
+
+  claim if succeeds and result != id { @request_of(member, id) is none }
+  claim if succeeds and before.jobs.row(id) is some(was) {
+    if was.figure.width == width and was.figure.height == height {
+      result == id and identical(self, before)
+    }
+  }
+
+  // The request keeps its priority and its age, or takes the age of an older one that it absorbs.
+  claim if succeeds { @request_of(member, result) == before.request_of(member, id) }
+  claim if succeeds and before.age_of(member, id) is some(age) {
+    @age_of(member, result) == min(age, before.age_of(member, result) else age)
+  }
+
+  // No other request, render or picture is disturbed, and a new job starts in the queue.
+  claim every other: Member, other_id: JobId {
+    if succeeds and not (other == member and (other_id == id or other_id == result)) {
+      @has_same_request(before, other, other_id)
+    }
+  }
+
+  claim every other_id: JobId {
+    if succeeds and other_id != id and other_id != result {
+      identical(@jobs.row(other_id), before.jobs.row(other_id))
+    }
+  }
+
+  claim @has_same_progress(before) and identical(@pieces, before.pieces)
+  claim if succeeds and before.jobs.row(result) is none {
+    @jobs.row(result) is some(job) and job.stage is :queued and job.attempt == 0
+  }
+
+  // No job is added for a figure that already has one, unless that failed.
+  claim every other_id: JobId {
+    if succeeds and before.jobs.row(id) is some(was) {
+      resized = Figure { ..was.figure.value, width, height }
+      if before.offers(other_id, resized) { before.offers(result, resized) }
+    }
+  }
+
   current = @job_of(member, id)
   match current.stage {
     :queued => {}
@@ -386,21 +460,26 @@ pub fn State.resize(
 
   if current.figure.width == width and current.figure.height == height { return id }
 
+  figure = Figure { ..current.figure.value, width, height }
+  (priority, age) = (current.requesters[member], current.age_of(id, member))
+  resized_id = match @job_for(figure) {
+    some((shared_id, _)) => {
+      _ = @jobs.update(shared_id, job => job.join(shared_id, member, priority, age))
+      shared_id
+    }
+    none => {
+      new_id = make_id()
+      @add_job(new_id, Job.with_age(figure, member, priority, age))
+      new_id
+    }
+  }
+
   match current.without(member) {
     some(job) => @jobs.put(id, job)
     none => @jobs.remove(id)
   }
 
-  figure = Figure { ..current.figure.value, width, height }
-  (priority, age) = (current.requesters[member], current.age_of(id, member))
-  (shared_id, _) = @job_for(figure) else {
-    new_id = make_id()
-    @add_job(new_id, Job.with_age(figure, member, priority, age))
-    return new_id
-  }
-
-  _ = @jobs.update(shared_id, job => job.join(shared_id, member, priority, age))
-  shared_id
+  resized_id
 }
 
 fn State.add_job(edit self, id: JobId, take job: Job) {
@@ -524,6 +603,16 @@ pub fn State.start_next(edit self, ability: Ability, lease_end: Moment) -> (JobI
 }
 
 pub fn State.next_in_queue(self, ability: Ability) -> JobId? {
+  // If the renderer can draw any queued job, the result is that one or one ahead of it.
+  claim every other_id: JobId {
+    if @jobs.row(other_id) is some(other) and is_queued_for(other, ability) {
+      result is some(id)
+        and @jobs.row(id) is some(first)
+        and (-first.priority(), first.age(id), id)
+          <= (-other.priority(), other.age(other_id), other_id)
+    }
+  }
+
   match ability {
     :plain => @jobs.all_by(it => it.plain_queue).limit(1).keys().first()
     :chains => @jobs.all_by(it => it.queue).limit(1).keys().first()
