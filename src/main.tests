@@ -756,6 +756,8 @@ test "a request that's resized into a later job lends it its age, and no list is
     expect send("ann", "LIST")
       == "OK 2\n{later} queued 5 5 m front 16x12\n{between} queued 5 5 n front 8x6"
     expect send("bob", "LIST") == bobs_list
+    expect request("bob", "5 m front 16x12") == later
+    expect send("bob", "LIST") == bobs_list
     if each(true, false) {
       expect_queue(["m front 16x12", "n front 8x6"])
     } else {

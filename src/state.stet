@@ -357,6 +357,13 @@ pub fn State.request(
   claim if succeeds { @request_of(member, result) == priority }
   claim if succeeds { @has_same_requests_except(old self, member, result) }
 
+  // A repeat keeps its age. Any other request dates from the job that it joins or starts.
+  claim if succeeds {
+    @age_of(member, result)
+      == ((old self).age_of(member, result)
+        else ((old self).jobs.row(result)?.age(result).0 else new_id, new_id))
+  }
+
   // Joining a job doesn't disturb its render, and a new job starts in the queue.
   claim @has_same_progress(old self)
   claim if succeeds { @has_same_jobs_except(old self, result) }
@@ -380,8 +387,10 @@ pub fn State.request(
     return new_id
   }
 
-  if not shared.requesters.has(member) { @check_quota(member) }
-  _ = @jobs.update(id, job => job.join(id, member, priority, (shared.age(id).0, new_id)))
+  is_repeat = shared.requesters.has(member)
+  if not is_repeat { @check_quota(member) }
+  age = if is_repeat { shared.age_of(id, member) } else { (shared.age(id).0, new_id) }
+  _ = @jobs.update(id, job => job.join(id, member, priority, age))
   id
 }
 

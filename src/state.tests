@@ -275,9 +275,12 @@ fn Model.apply(edit self, step: Step) -> JobId? {
   match step {
     :request(person, priority, spelling, width) => {
       job = @job_for(spelling.meaning, width)
-      since = @requests.first_where(it => it.job == job)?.since else job
-      @requests.push(ModelRequest { person, job, priority, since })
-      @requests.sort_by(it => it.since)
+      if not @requests.any(it => it.person == person and it.job == job) {
+        since = @requests.first_where(it => it.job == job)?.since else job
+        @requests.push(ModelRequest { person, job, priority, since })
+        @requests.sort_by(it => it.since)
+      }
+
       @keep_one_request(person, job, priority)
       id_of(job)
     }
