@@ -2,6 +2,7 @@
 
 The test runner starts each script in an empty folder, and sets PROGRAM and PORT.
 """
+import itertools
 import os
 import socket
 import subprocess
@@ -29,7 +30,8 @@ class Server:
         command = [os.environ["PROGRAM"], "--listen", f"127.0.0.1:{PORT}", *self.flags]
         variables = os.environ | tokens | self.variables
         self.process = subprocess.Popen(command, env=variables, stdout=subprocess.PIPE)
-        assert self.process.stdout.readline().startswith(b"listening on")
+        has_started = self.process.stdout.readline().startswith(b"listening on")
+        assert has_started, f"the server exited with {self.process.wait()}"
         return self.process
 
     def __exit__(self, *_):
@@ -59,6 +61,9 @@ class Client:
     def listing(self, command):
         return [self.read_line() for _ in range(int(self.ask(command)))]
 
+    def job_ids(self):
+        return [line.split()[0] for line in self.listing("LIST")]
+
     def fetch(self, job):
         return self.input.read(int(self.ask(f"FETCH {job}")))
 
@@ -66,3 +71,26 @@ class Client:
 def gradient():
     """Returns the most ranges that a request may have, in standard form."""
     return [f"{3 * i}..{3 * i + 1}=#{i:06x}" for i in range(MAX_RANGES)]
+
+
+STRIPES = " ".join(gradient())
+
+# Its standard form has 10,000 ranges, in 102 chains.
+FINEST = " ".join(
+    [f"{chain}:*=#f00" for chain in range(1, 101)]
+    + [f"{residue}=#00f" for residue in range(2, 197, 2)]
+    + ["X,Y:1=#0f0"]
+)
+
+
+def fill(names, ranges):
+    """Has the members take turns to ask for new figures until ERR busy. Returns each one's ids."""
+    members = [Client("MEMBER", name) for name in names]
+    jobs = {name: [] for name in names}
+    for number in itertools.count():
+        turn = number % len(names)
+        reply = members[turn].send(f"REQUEST 0 m{number} front 8x6 {ranges}")
+        if not reply.startswith("OK"):
+            assert reply == "ERR busy", reply
+            return jobs
+        jobs[names[turn]].append(reply[3:])

@@ -1,0 +1,20 @@
+#!/usr/bin/env python3
+"""Runs the memory cases that are too slow for test/. README.md says how to run it."""
+import pathlib
+import signal
+import sys
+
+sys.path.insert(0, str(pathlib.Path(__file__).resolve().parent.parent / "test"))
+
+import restart
+
+
+def main():
+    for stop_signal in [signal.SIGTERM, signal.SIGKILL]:
+        restart.cancel_after_restart("128M", 250, stop_signal)
+        restart.cancel_after_restart("400M", 1_000, stop_signal)
+    restart.work_after_restart("400M", 400, lease=20)
+
+
+if __name__ == "__main__":
+    main()
