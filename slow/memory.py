@@ -6,6 +6,7 @@ import sys
 
 sys.path.insert(0, str(pathlib.Path(__file__).resolve().parent.parent / "test"))
 
+import filled
 import restart
 
 
@@ -14,6 +15,8 @@ def main():
         restart.cancel_after_restart("128M", 250, stop_signal)
         restart.cancel_after_restart("400M", 1_000, stop_signal)
     restart.work_after_restart("400M", 400, lease=20)
+    for seed in range(24):
+        filled.restart_when_full(seed)
 
 
 if __name__ == "__main__":
