@@ -14,6 +14,7 @@
 8. Once my fetch has begun I get the whole picture, whoever confirms or cancels meanwhile.
 9. Resizing changes nothing about my request but its size and perhaps its id, and changes nobody else's request.
 10. A refused `RESIZE` changes nothing, and one that got `OK` survives a crash.
+11. A server starts again under the same memory limit with everything that it acknowledged, and we can then fetch, confirm and cancel.
 
 ## Other rules
 - Insertion codes, such as `52A`, are refused. Such a residue takes its number's color.
@@ -35,6 +36,7 @@
 - The first picture to be delivered counts, even if its renderer's lease has ended. Only the latest attempt can renew or fail a job, which it can do late if nobody has taken the job since.
 - A job whose renderers keep dying is retried until its requesters cancel it.
 - A lease outlasts its connection and a restart, and goes on running while the server is down. It follows the machine's clock, so setting that forward ends it early. If the clock is set back or `--lease` is lowered, it ends at most one lease and 70 seconds later.
+- The jobs may take half of the memory limit, going by an estimate that a restart doesn't change. A `REQUEST` or `RESIZE` that would add to them beyond that gets `ERR busy`, and all else goes on working.
 - When the store is full, a command that adds data gets `ERR busy`. `CANCEL`, `CONFIRM` and `RENEW` still work while its reserve lasts, and a job whose lease ends still goes back in the queue.
 - A confirmation or cancellation takes effect at once, even during a fetch. The picture leaves the disk after its last requester has left and its last fetch has ended.
 - A fetch works when the store is full, and a slow one holds nobody up. Its connection is ended if the disk can't be read, if the client reads nothing for a minute, or if the server stops.

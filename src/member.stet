@@ -6,6 +6,7 @@ import server/saved_state
 import server/store
 import ./fetches { Fetches }
 import ./job { Job, Member, Stage }
+import ./memory
 import ./protocol { MemberCommand }
 import ./state { database, JobId, piece_size, State }
 import ./waiting
@@ -38,15 +39,17 @@ pub fn respond(edit connection: listener.Connection, member: Member, command: Me
 
   reply: Text = match command {
     :request(priority, figure) => {
+      budget = memory.job_budget()
       id = database.change(rules.no_caller(), (state, tx) => {
-        state.request(member, priority, figure, tx.new_id())
+        state.within_budget(budget, it => it.request(member, priority, figure, tx.new_id()))
       })
 
       "OK {id}"
     }
     :resize(id, width, height) => {
+      budget = memory.job_budget()
       resized_id = database.change(rules.no_caller(), (state, tx) => {
-        state.resize(member, id, width, height, () => tx.new_id())
+        state.within_budget(budget, it => it.resize(member, id, width, height, () => tx.new_id()))
       })
 
       "OK {resized_id}"

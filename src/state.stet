@@ -19,6 +19,7 @@ data JobIndexes {
   queue: store.Index<(Int, Age, JobId)>,  // The most urgent job comes first, and then the oldest.
   plain_queue: store.Index<(Int, Age, JobId)>,  // The same, without the figures that have chains.
   lease_end: store.Due,
+  footprint: store.Index<Int>,  // Every job has the key 0, whose total is all their footprints.
 }
 
 JobIndexes is store.Indexes<JobId, Job> {
@@ -38,6 +39,7 @@ JobIndexes is store.Indexes<JobId, Job> {
     }
 
     if not job.has_failed() { @figure.add_unique(job.figure.digest()) }
+    @footprint.add_amount(0, job.footprint())
     add_requesters(edit @requester, job)
     match job.stage {
       :queued => {
@@ -251,6 +253,23 @@ spec fn State.is_gone_or_marked(self, id: JobId) -> Bool {
 }
 
 pub proof fn new_state_has_whole_pictures() { claim State {}.has_whole_pictures() }
+
+// ## Memory
+
+pub fn State.footprint(self) -> Size { @jobs.sum_by(it => it.footprint, 0) }
+
+// Makes an edit that may need more memory, and refuses it if that takes the jobs over their budget.
+// They may be over it already, if the limit has been lowered.
+pub fn State.within_budget(
+  edit self,
+  budget: Int,
+  make_edit: fn(edit State) -> JobId fails Rejection,
+) -> JobId fails Rejection {
+  allowed = max(budget, @footprint())
+  id = make_edit(edit self)
+  if @footprint() > allowed { fail Rejection.busy }
+  id
+}
 
 // ## Members
 

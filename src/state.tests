@@ -92,6 +92,39 @@ test "a member at their quota can't add or join a job, but can change a priority
   expect state.ask("ann", 1, "new") == "new"
 }
 
+test "an edit is refused if it takes the jobs over their budget, or further over it" {
+  var state = State {}
+  for id in ["a", "b"] { _ = state.ask("ann", 1, id) }
+  full = state.footprint()
+  expect state.within_budget(full / 2 * 3, it => it.ask("ann", 1, "c")) == "c"
+  state.withdraw("ann", "c")
+
+  budget = each(full, full - 1, 0)
+  expect state.within_budget(budget, it => it.ask("ann", 9, "a")) == "a"
+  expect state.within_budget(budget, it => it.resize("ann", "b", 9, 9, () => "d")) == "d"
+  (member, structure) = each(("ann", "new"), ("bob", "a"))
+  expect state.within_budget(budget, it => it.ask(member, 1, structure)) fails :busy
+}
+
+test "a job needs no more of the budget as it's rendered, and gives it all back" {
+  var state = State {}
+  _ = state.ask("ann", 1, "a")
+  queued = state.footprint()
+  _ = state.start_next(:plain, Moment.epoch())
+  expect state.footprint() == queued
+
+  if each(true, false) {
+    state.deliver("a", "png")
+  } else {
+    state.give_up("a", 1, "x".repeat(1_000))
+  }
+
+  expect state.footprint() == queued
+
+  state.confirm("ann", "a")
+  expect state.footprint() == 0
+}
+
 test "a picture is removed after its last requester has left" {
   var state = State {}
   for member in ["ann", "bob"] { _ = state.ask(member, 1, "a") }
