@@ -6,6 +6,7 @@ import sys
 
 sys.path.insert(0, str(pathlib.Path(__file__).resolve().parent.parent / "test"))
 
+import deliver
 import filled
 import restart
 
@@ -15,6 +16,7 @@ def main():
         restart.cancel_after_restart("128M", 250, stop_signal)
         restart.cancel_after_restart("400M", 1_000, stop_signal)
     restart.work_after_restart("400M", 400, lease=20)
+    deliver.deliver_at_advised_limit(1_000)
     for seed in range(24):
         filled.restart_when_full(seed)
 

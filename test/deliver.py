@@ -1,0 +1,78 @@
+#!/usr/bin/env python3
+"""Delivers large pictures to a built server whose memory is limited.
+
+slow/memory.py runs the cases that take longer.
+"""
+import random
+from concurrent.futures import ThreadPoolExecutor
+
+from harness import MAX_PICTURE_SIZE, MEMBERS, Client, Server
+
+# Its standard form has 9,999 ranges, in 4,999 chains.
+CHAINED = " ".join([f"{chain}:*=#f00" for chain in range(1, 5_000)] + ["5=#00f"])
+
+
+def advised_limit(detailed_count):
+    """Returns the limit that README.md advises for this many of the most detailed figures."""
+    return f"{300 + detailed_count * 630 // 1_024 + 1}M"
+
+
+def deliver(renderer, job, picture):
+    """Returns whether it was accepted. Otherwise it has to get ERR busy."""
+    reply = renderer.send(f"DELIVER {job} {len(picture)}", picture)
+    assert reply in ["OK", "ERR busy"], reply
+    return reply == "OK"
+
+
+def deliver_at_once(pictures):
+    """Has a renderer for each job, which sends its picture again afterward if it's refused."""
+    renderers = [Client("RENDERER", "gpu") for _ in pictures]
+    with ThreadPoolExecutor(len(pictures)) as pool:
+        accepted = list(pool.map(deliver, renderers, pictures, pictures.values()))
+    for renderer, job, was_accepted in zip(renderers, pictures, accepted):
+        assert was_accepted or deliver(renderer, job, pictures[job])
+    expect_pictures(pictures)
+
+
+def expect_pictures(pictures):
+    ann = Client("MEMBER", MEMBERS[0])
+    for job, picture in pictures.items():
+        assert ann.fetch(job) == picture
+
+
+def largest_pictures(jobs):
+    return {job: random.randbytes(MAX_PICTURE_SIZE) for job in jobs}
+
+
+def request_jobs(count, ranges):
+    ann = Client("MEMBER", MEMBERS[0])
+    return [ann.ask(f"REQUEST 0 m{i} front 8x6 {ranges}") for i in range(count)]
+
+
+def deliver_at_advised_limit(count):
+    def deliver_alone(job):
+        pictures = largest_pictures([job])
+        assert deliver(Client("RENDERER", "gpu"), job, pictures[job])
+        expect_pictures(pictures)
+
+    server = Server("--data", f"advised-{count}", STET_MEMORY=advised_limit(count))
+    with server:
+        jobs = request_jobs(count, CHAINED)
+        deliver_alone(jobs[0])
+    with server:
+        deliver_alone(jobs[1])
+        deliver_at_once(largest_pictures(jobs[2:6]))
+
+
+def overlap_with_room_for_one():
+    with Server("--data", "overlap", STET_MEMORY="301M"):
+        deliver_at_once(largest_pictures(request_jobs(4, "")))
+
+
+def main():
+    deliver_at_advised_limit(200)
+    overlap_with_room_for_one()
+
+
+if __name__ == "__main__":
+    main()
