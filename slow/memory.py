@@ -19,6 +19,7 @@ def main():
     deliver.deliver_at_advised_limit(1_000)
     for seed in range(24):
         filled.restart_when_full(seed)
+        deliver.deliver_with_any_memory(seed)
 
 
 if __name__ == "__main__":

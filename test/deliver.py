@@ -6,7 +6,7 @@ slow/memory.py runs the cases that take longer.
 import random
 from concurrent.futures import ThreadPoolExecutor
 
-from harness import MAX_PICTURE_SIZE, MEMBERS, Client, Server
+from harness import FINEST, MAX_PICTURE_SIZE, MEMBERS, Client, Server
 
 # Its standard form has 9,999 ranges, in 4,999 chains.
 CHAINED = " ".join([f"{chain}:*=#f00" for chain in range(1, 5_000)] + ["5=#00f"])
@@ -69,9 +69,45 @@ def overlap_with_room_for_one():
         deliver_at_once(largest_pictures(request_jobs(4, "")))
 
 
+def deliver_with_any_memory(seed):
+    """Whatever the limit, the jobs and the sizes, a delivery is saved whole or gets ERR busy.
+
+    One that's alone gets the same answer after a restart, and its connection can be used again.
+    """
+    draw = random.Random(seed)
+    megabytes = draw.randint(64, 400)
+    job_count = max(12, int(megabytes * draw.uniform(0, 1.5)))  # 1.5 for each MB nearly fills it.
+    sizes = [draw.randint(1, min(megabytes << 17, MAX_PICTURE_SIZE)) for _ in range(4)]
+    print(f"seed {seed}: {megabytes}M, {job_count} jobs, pictures of {sizes}", flush=True)
+    kept = {}
+
+    def deliver_next(renderer, size):
+        job, picture = jobs.pop(), random.randbytes(size)
+        if deliver(renderer, job, picture):
+            kept[job] = picture
+        return job in kept
+
+    def deliver_in_turn():
+        renderer = Client("RENDERER", "gpu")
+        return [deliver_next(renderer, size) for size in sizes]
+
+    server = Server("--data", f"any-{seed}", STET_MEMORY=f"{megabytes}M")
+    with server:
+        jobs = request_jobs(job_count, FINEST)
+        accepted = deliver_in_turn()
+    with server, ThreadPoolExecutor(len(sizes)) as pool:
+        assert deliver_in_turn() == accepted
+        list(pool.map(lambda size: deliver_next(Client("RENDERER", "gpu"), size), sizes))
+    with server:
+        expect_pictures(kept)
+        assert len(Client("MEMBER", MEMBERS[0]).listing("INBOX")) == len(kept)
+
+
 def main():
     deliver_at_advised_limit(200)
     overlap_with_room_for_one()
+    for seed in range(2):
+        deliver_with_any_memory(seed)
 
 
 if __name__ == "__main__":
