@@ -2,9 +2,28 @@
 // because the same jobs can take twice as much once a restart has read them back.
 import runtime
 import system
+import tasks
+import server/slots
+import ./job { PictureSize }
+import ./state { database }
 
-// The most that the jobs' footprints may add up to. That leaves room for connections and the store,
-// which starts to refuse changes when three quarters of the limit is in use.
+const max_wait_for_room = 1s
+
+// The most that the jobs' footprints may add up to. The rest is for pictures and connections.
 pub fn job_budget() -> Int { limit() / 2 }
 
+// The runtime stops a large task once three quarters of the limit is in use. This stays a little
+// under that, for the other connections, and the store needs more while it rewrites the jobs' file.
+fn room_for_pictures() -> Int { limit() / 10 * 7 - database.state().footprint() / 4 * 5 }
+
 fn limit() -> Int { runtime.read(:memory_limit) else system.no_limit }
+
+// Runs `receive` when there's room to read and save a picture of this size, beside the jobs and the
+// other pictures that are arriving. Returns false, without running it, if there isn't.
+pub fn with_room_for_picture<E>(size: PictureSize, receive: fn() fails E) -> Bool fails E {
+  needed = size * 13 / 2  // The store makes several copies as it saves. This was measured.
+  room = Size.of(room_for_pictures()) else return false
+  needed <= room
+    and slots.run_when_free_by_size("pictures", needed, room, max_wait_for_room, receive)
+      is not none
+}

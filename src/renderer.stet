@@ -5,8 +5,11 @@ import server/listener
 import server/rules
 import server/saved_state
 import ./figure { Ability }
+import ./job { PictureSize }
+import ./memory
 import ./protocol { RendererCommand }
-import ./state { database, State }
+import ./rejection { Rejection }
+import ./state { database, JobId, State }
 import ./waiting
 
 const clock_check_interval = 10s
@@ -38,8 +41,7 @@ pub fn respond(edit connection: listener.Connection, command: RendererCommand, l
       "OK {lease.seconds()}"
     }
     :deliver(id, size) => {
-      picture = connection.read_exact(size)
-      database.change(rules.no_caller(), (state, _) => state.deliver(id, picture))
+      receive_picture(edit connection, id, size)
       "OK"
     }
     :give_up(id, attempt, reason) => {
@@ -49,6 +51,28 @@ pub fn respond(edit connection: listener.Connection, command: RendererCommand, l
   }
 
   connection.send("{reply}\n")
+}
+
+fn receive_picture(edit connection: listener.Connection, id: JobId, size: PictureSize) {
+  connection.flush()
+  had_room = memory.with_room_for_picture(size, () => {
+    picture = connection.read_exact(size)
+
+    // The store's own work can still leave too little room. That mustn't end the connection.
+    tasks.isolated(
+      () => database.change(rules.no_caller(), (state, _) => state.deliver(id, picture))
+    )
+  })
+
+  if had_room { return }
+
+  // The picture's bytes mustn't run as commands.
+  var left: Int = size
+  while left > 0 { left -= connection.read_some(left).size }
+
+  // There's no use in sending it again if it's no longer wanted.
+  database.state().check_is_unfinished(id)
+  fail Rejection.busy
 }
 
 // A new job wakes every waiting renderer that can draw it, and those that don't get it wait again.

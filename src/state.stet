@@ -658,6 +658,13 @@ pub fn State.renew(edit self, id: JobId, attempt: Int, lease_end: Moment) fails 
   if not @jobs.update(id, job => job.renew(attempt, lease_end)) { fail Rejection.missing }
 }
 
+pub fn State.check_is_unfinished(self, id: JobId) fails Rejection {
+  claim succeeds == @is_unfinished(id)
+
+  job = @jobs.get(id) else fail Rejection.missing
+  if job.stage is :finished(_) { fail Rejection.finished }
+}
+
 pub fn State.deliver(edit self, id: JobId, bytes: [u8]) fails Rejection {
   claim @has_same_requests(old self)
   claim @has_same_jobs_except(old self, id)

@@ -2,6 +2,7 @@
 import cores
 import error
 import net
+import tasks
 import server/listener
 import ./access { Role, Roster }
 import ./job { Member }
@@ -109,7 +110,9 @@ fn refuse(edit connection: listener.Connection, reason: Rejection) {
 
 fn reporting_failures(
   edit connection: listener.Connection,
-  respond: fn(edit listener.Connection) fails Rejection | error.Error | listener.EndReason,
+  respond: fn(
+    edit listener.Connection,
+  ) fails Rejection | error.Error | tasks.StopReport | listener.EndReason,
 ) {
   respond(edit connection) catch e {
     match e {
@@ -118,6 +121,8 @@ fn reporting_failures(
         Log.line("the store failed: {failure}")
         connection.send(if failure.had_no_effect() { "ERR busy\n" } else { "ERR unsure\n" })
       }
+      tasks.StopReport(stop) =>
+        connection.send(if stop.had_side_effect { "ERR unsure\n" } else { "ERR busy\n" })
       listener.EndReason(reason) => fail reason
     }
   }

@@ -6,7 +6,7 @@ slow/memory.py runs the cases that take longer.
 import random
 from concurrent.futures import ThreadPoolExecutor
 
-from harness import FINEST, MAX_PICTURE_SIZE, MEMBERS, Client, Server
+from harness import FINEST, MAX_PICTURE_SIZE, MEMBERS, Client, Server, fill
 
 # Its standard form has 9,999 ranges, in 4,999 chains.
 CHAINED = " ".join([f"{chain}:*=#f00" for chain in range(1, 5_000)] + ["5=#00f"])
@@ -14,7 +14,7 @@ CHAINED = " ".join([f"{chain}:*=#f00" for chain in range(1, 5_000)] + ["5=#00f"]
 
 def advised_limit(detailed_count):
     """Returns the limit that README.md advises for this many of the most detailed figures."""
-    return f"{300 + detailed_count * 630 // 1_024 + 1}M"
+    return f"{400 + 2 * detailed_count}M"
 
 
 def deliver(renderer, job, picture):
@@ -69,6 +69,29 @@ def overlap_with_room_for_one():
         deliver_at_once(largest_pictures(request_jobs(4, "")))
 
 
+def lose_room_during_delivery():
+    """Members fill the server while a picture is arriving, and then make room again."""
+    picture = random.randbytes(12 << 20)
+    with Server("--data", "crowded", STET_MEMORY="128M"):
+        [job], renderer = request_jobs(1, ""), Client("RENDERER", "gpu")
+        renderer.socket.sendall(f"DELIVER {job} {len(picture)}\n".encode() + picture[:-1])
+        fillers = fill(MEMBERS[1:2], FINEST)[MEMBERS[1]]
+        renderer.socket.sendall(picture[-1:])
+        assert renderer.read_line() == "ERR busy"
+
+        # Now it's refused from the start. It still matters whether anyone wants it.
+        assert not deliver(renderer, job, picture)
+        assert renderer.send(f"DELIVER {'0' * 32} {len(picture)}", picture) == "ERR missing"
+        assert deliver(renderer, fillers[0], b"png")
+        assert renderer.send(f"DELIVER {fillers[0]} {len(picture)}", picture) == "ERR finished"
+
+        member = Client("MEMBER", MEMBERS[1])
+        for filler in fillers:
+            member.ask(f"CANCEL {filler}")
+        assert deliver(renderer, job, picture)
+        expect_pictures({job: picture})
+
+
 def deliver_with_any_memory(seed):
     """Whatever the limit, the jobs and the sizes, a delivery is saved whole or gets ERR busy.
 
@@ -106,6 +129,7 @@ def deliver_with_any_memory(seed):
 def main():
     deliver_at_advised_limit(200)
     overlap_with_room_for_one()
+    lose_room_during_delivery()
     for seed in range(2):
         deliver_with_any_memory(seed)
 
