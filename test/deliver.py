@@ -6,10 +6,7 @@ slow/memory.py runs the cases that take longer.
 import random
 from concurrent.futures import ThreadPoolExecutor
 
-from harness import FINEST, MAX_PICTURE_SIZE, MEMBERS, Client, Server, fill
-
-# Its standard form has 9,999 ranges, in 4,999 chains.
-CHAINED = " ".join([f"{chain}:*=#f00" for chain in range(1, 5_000)] + ["5=#00f"])
+from harness import CHAINED, FINEST, MAX_PICTURE_SIZE, MEMBERS, Client, Server, fill
 
 
 def advised_limit(detailed_count):

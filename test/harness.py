@@ -82,6 +82,9 @@ FINEST = " ".join(
     + ["X,Y:1=#0f0"]
 )
 
+# Its standard form has 9,999 ranges, in 4,999 chains.
+CHAINED = " ".join([f"{chain}:*=#f00" for chain in range(1, 5_000)] + ["5=#00f"])
+
 
 def fill(names, ranges):
     """Has the members take turns to ask for new figures until ERR busy. Returns each one's ids."""

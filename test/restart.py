@@ -8,7 +8,7 @@ import signal
 import time
 from concurrent.futures import ThreadPoolExecutor
 
-from harness import FINEST, MEMBERS, STRIPES, Client, Server, fill
+from harness import CHAINED, FINEST, MEMBERS, STRIPES, Client, Server, fill
 
 ANN, FILLERS = MEMBERS[0], MEMBERS[1:11]
 
@@ -59,6 +59,24 @@ def work_after_restart(limit, at_least, lease):
         assert renderer.ask("TAKE CHAINS").startswith(f"{a3} 2 ")
 
 
+def answer_crowd_when_full():
+    """Detailed requests that arrive together would take more memory than a full server has left."""
+    chains = ",".join(map(str, range(100)))
+    short_line = " ".join([f"{chains}:*=#f00"] + [f"{2 * i}=#00f" for i in range(80)])
+    server = Server("--data", "crowd", STET_MEMORY="64M")
+    with server:
+        job = fill([ANN], FINEST)[ANN][0]
+    with server:
+        crowd = [Client("MEMBER", ANN) for _ in range(120)]
+        for ranges in [FINEST, CHAINED, short_line]:
+            request, show = f"REQUEST 1 m0 front 8x6 {ranges}", f"SHOW {job}"
+            for turn, member in enumerate(crowd):
+                member.socket.sendall(f"{request if turn % 10 else show}\n".encode())
+            for member in crowd:
+                reply = member.read_line()
+                assert reply.startswith("OK") or reply == "ERR busy", reply
+
+
 def keep_ordinary_requests():
     """Ten members can each use their whole quota on a small server."""
 
@@ -76,6 +94,7 @@ def keep_ordinary_requests():
 def main():
     cancel_after_restart("128M", 250, signal.SIGKILL)
     work_after_restart("400M", 400, lease=4)
+    answer_crowd_when_full()
     keep_ordinary_requests()
 
 
