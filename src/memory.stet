@@ -7,7 +7,11 @@ import server/slots
 import ./job { PictureSize }
 import ./state { database }
 
-const max_wait_for_room = 1s
+const max_picture_wait = 1s
+const max_figure_wait = 10s
+
+// What it takes to parse and save the most detailed figure.
+const figure_bytes = 4 << 20
 
 // The most that the jobs' footprints may add up to. The rest is for pictures and connections.
 pub fn job_budget() -> Int { limit() / 2 }
@@ -24,6 +28,12 @@ pub fn with_room_for_picture<E>(size: PictureSize, receive: fn() fails E) -> Boo
   needed = size * 13 / 2  // The store makes several copies as it saves. This was measured.
   room = Size.of(room_for_pictures()) else return false
   needed <= room
-    and slots.run_when_free_by_size("pictures", needed, room, max_wait_for_room, receive)
-      is not none
+    and slots.run_when_free_by_size("pictures", needed, room, max_picture_wait, receive) is not none
+}
+
+// Runs `request` when there's room for another figure that hasn't been saved yet. Those share a
+// sixteenth of the limit. Returns false, without running it, if there isn't.
+pub fn with_room_for_figure<E>(request: fn() fails E) -> Bool fails E {
+  slots.run_when_free_by_size("figures", figure_bytes, limit() / 16, max_figure_wait, request)
+    is not none
 }

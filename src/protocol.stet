@@ -34,6 +34,8 @@ pub fn parse_sign_in(line: [u8]) -> (Role, Text) fails Rejection {
   }
 }
 
+pub fn is_request(line: [u8]) -> Bool { line.words().first() == "REQUEST" }
+
 pub fn parse_member_command(line: [u8]) -> MemberCommand fails Rejection {
   // A request has the priority and the figure that its line spells.
   claim if succeeds and result is :request(priority, wanted) {

@@ -7,6 +7,7 @@ import server/listener
 import ./access { Role, Roster }
 import ./job { Member }
 import ./member
+import ./memory
 import ./protocol
 import ./rejection { Rejection }
 import ./renderer
@@ -53,34 +54,45 @@ fn sign_in(socket: net.Conn, line: [u8], roster: Roster) -> (Role, Text) {
 }
 
 fn serve_member(edit connection: listener.Connection, name: Member) {
-  // The command that runs is the one that was just read.
-  claim before member.respond(_, _, command) { last read_member_command returned command }
+  // The command that runs is the one that was just parsed, from a line that this member sent.
+  claim before member.respond(_, _, command) { last parse_member_line returned command }
+  claim before parse_member_line(line) { listener.Connection.read_line(_, _) returned line }
 
   loop {
-    command = read_member_command(edit connection) catch Rejection(reason) {
+    line = next_line(edit connection)
+    in_turn(line, () => {
+      command = parse_member_line(line)
+      reporting_failures(edit connection, client => member.respond(edit client, name, command))
+    }) catch Rejection(reason) {
       refuse(edit connection, reason)
 
       // A typo in an argument is forgiven, but this client may be speaking another protocol.
       if reason is :unknown { return }
-      continue
     }
-
-    reporting_failures(edit connection, client => member.respond(edit client, name, command))
   }
+}
+
+// A request holds its figure until it has been saved, so one that may be large waits for room. With
+// chains, even a short line can make a large figure.
+fn in_turn<E>(line: [u8], run: fn() fails E | Rejection) fails E | Rejection {
+  may_be_large = line.size > max_quick_line_size or line.has(':')
+  if not (may_be_large and protocol.is_request(line)) { return run() }
+  if not memory.with_room_for_figure(run) { fail Rejection.busy }
 }
 
 // Other clients are served meanwhile, since the largest request takes tens of milliseconds to
 // parse. A short line is parsed here, so that it doesn't queue for a thread behind long ones.
-fn read_member_command(edit connection: listener.Connection) -> protocol.MemberCommand {
-  claim if succeeds {
-    any listener.Connection.read_line(_, _) returned line {
-      protocol.parse_member_command(line) returned result
-    }
-  }
+fn parse_member_line(line: [u8]) -> protocol.MemberCommand {
+  claim if succeeds { protocol.parse_member_command(line) returned result }
 
-  line = next_line(edit connection)
   if line.size <= max_quick_line_size { return protocol.parse_member_command(line) }
-  cores.compute(() => protocol.parse_member_command(line)) else fail Rejection.busy
+
+  // The lines that are waiting can leave too little memory even for one.
+  tasks.isolated(() => {
+    cores.compute(() => protocol.parse_member_command(line)) else fail Rejection.busy
+  }) catch tasks.StopReport(_) {
+    fail Rejection.busy
+  }
 }
 
 fn serve_renderer(edit connection: listener.Connection, lease: Duration) {
