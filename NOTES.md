@@ -37,7 +37,7 @@
 - A job whose renderers keep dying is retried until its requesters cancel it.
 - A lease outlasts its connection and a restart, and goes on running while the server is down. It follows the machine's clock, so setting that forward ends it early. If the clock is set back or `--lease` is lowered, it ends at most one lease and 70 seconds later.
 - The jobs may take half of the memory limit, going by an estimate that a restart doesn't change. A `REQUEST` or `RESIZE` that would add to them beyond that gets `ERR busy`, and all else goes on working.
-- Under a memory limit, requests that have chains or a line of over 1 KB take turns, with one at a time for each 64M. In a crowd of them, one may wait up to ten seconds, and then gets `ERR busy`.
+- Under a memory limit, requests that have chains or a line of over 1 KB take turns, with one at a time for each 64M. In a crowd of them, one gets `ERR busy` after waiting ten seconds, or at once if 70% of the limit is in use.
 - Pictures that overlap share the memory that the jobs leave. A delivery waits up to a second for its share, and is then read and refused with `ERR busy`, or with `missing` or `finished` if it's no longer wanted.
 - When the store is full, a command that adds data gets `ERR busy`. `CANCEL`, `CONFIRM` and `RENEW` still work while its reserve lasts, and a job whose lease ends still goes back in the queue.
 - A confirmation or cancellation takes effect at once, even during a fetch. The picture leaves the disk after its last requester has left and its last fetch has ended.

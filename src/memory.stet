@@ -16,9 +16,11 @@ const figure_bytes = 4 << 20
 // The most that the jobs' footprints may add up to. The rest is for pictures and connections.
 pub fn job_budget() -> Int { limit() / 2 }
 
-// The runtime stops a large task once three quarters of the limit is in use. This stays a little
-// under that, for the other connections, and the store needs more while it rewrites the jobs' file.
-fn room_for_pictures() -> Int { limit() / 10 * 7 - database.state().footprint() / 4 * 5 }
+// The store needs more than the jobs' footprints while it rewrites their file.
+fn room_for_pictures() -> Int { ceiling() - database.state().footprint() / 4 * 5 }
+
+// The runtime stops large tasks once three quarters of the limit is in use.
+fn ceiling() -> Int { limit() / 10 * 7 }
 
 fn limit() -> Int { runtime.read(:memory_limit) else system.no_limit }
 
@@ -34,6 +36,9 @@ pub fn with_room_for_picture<E>(size: PictureSize, receive: fn() fails E) -> Boo
 // Runs `request` when there's room for another figure that hasn't been saved yet. Those share a
 // sixteenth of the limit. Returns false, without running it, if there isn't.
 pub fn with_room_for_figure<E>(request: fn() fails E) -> Bool fails E {
+  // Those that wait hold their lines, and a crowd of them mustn't take what other commands need.
+  if runtime.read(:memory) is some(in_use) and in_use > ceiling() { return false }
+
   slots.run_when_free_by_size("figures", figure_bytes, limit() / 16, max_figure_wait, request)
     is not none
 }
