@@ -426,12 +426,41 @@ test "a renderer that lost its job can't fail it" {
   })
 }
 
-test "a reason has to be short and safe to print" {
+const escape = "{Char(u8(0x1b))}"
+
+test "a failure with a tool's colored text reaches each inbox, and ends the job" {
   with_server(() => {
-    id = request("ann", "5 m front 8x6")
-    _ = send("gpu1", "TAKE")
-    reason = each("", "x".repeat(1_001), "{Char(u8(0x1b))}[2J")
-    expect send("gpu1", "FAIL {id} 1 {reason}") == "ERR message"
+    id = start_shared_job()
+    reason = "{escape}[31mError{escape}[0m: no such view"
+    expect send("gpu1", "FAIL {id} 2 {reason}") == "ERR stale"
+    expect send("ann", "LIST") == "OK 1\n{id} rendering 5 5 m front 8x6"
+
+    expect send("gpu1", "FAIL {id} 1 {reason}") == "OK"
+    for name in ["ann", "bob"] {
+      expect send(name, "INBOX") == "OK 1\n{id} failed m front 8x6 ?[31mError?[0m: no such view"
+    }
+
+    wait(61s)
+    expect send("gpu1", "TAKE") == "NONE"
+  })
+}
+
+test "a reason is made short and safe to print, whatever it holds" {
+  with_server(() => {
+    id = start_shared_job()
+    longest = (128 << 10) - "FAIL {id} 1 ".size
+    cases: List<(List<u8>, Text)> = [
+      (concat([" ", "x".repeat(1_001)]), "x".repeat(1_000)),
+      (concat([" x", "é".repeat(500)]), "x" + "é".repeat(499)),
+      (concat([" caf", [0xe9]]), "caf?"),
+      (concat([" ", [0xe2, 0x80], "\t\r a", [0xe2, 0x80, 0xae, 0x0b, 0]]), "?? a???"),
+      (concat([" ", List.filled(longest, u8(0xff))]), "?".repeat(1_000)),
+      ([], "no reason given"),
+      (concat([" \t "]), "no reason given"),
+    ]
+    (sent, kept) = each(cases)
+    expect write_bytes("gpu1", concat(["FAIL {id} 1", sent, "\n"]), 5s).bytes() == "OK\n"
+    expect send("ann", "INBOX") == "OK 1\n{id} failed m front 8x6 {kept}"
   })
 }
 
@@ -1222,5 +1251,17 @@ test "while the store is full, a silent renderer's job still goes back in the qu
     scenarios.main_host().edit_disk(disk => { disk.free_bytes = 1 << 30 })
     wait(5s)
     expect send("gpu2", "TAKE") == "OK {id} 2 60 m front 8x6"
+  })
+}
+
+test "while the store is full, a failure still reaches the inbox" {
+  with_server(() => {
+    id = start_shared_job()
+    use_up_disk_space()
+    expect deliver("gpu1", id, "png") == "ERR busy"
+    expect send("gpu1", "FAIL {id} 1 {"x".repeat(1_000)}") == "OK"
+
+    cut_power_and_restart()
+    expect send("ann", "INBOX") == "OK 1\n{id} failed m front 8x6 {"x".repeat(1_000)}"
   })
 }
