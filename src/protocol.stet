@@ -87,6 +87,13 @@ pub fn parse_renderer_command(line: [u8]) -> RendererCommand fails Rejection {
       and (ability is :chains) == (text.words().list() is ["TAKE", "CHAINS", ..])
   }
 
+  // A FAIL that names a job and an attempt is accepted, whatever follows them.
+  claim if line.words().list() is [word, id, attempt, ..] and word == "FAIL" {
+    if id.utf8()?.size == job_id_size and attempt.utf8()?.to_int() is some(number) {
+      succeeds and result is :give_up(named, given, _) and named.bytes == id and given == number
+    }
+  }
+
   words = (line.utf8() else fail Rejection.unknown).words().list()
   match words {
     ["TAKE", "CHAINS"] => :take_job(:chains, 0s)

@@ -57,3 +57,42 @@ test "a reason may have 1,000 bytes" {
   reason = "x".repeat(1_000)
   expect parse_renderer_command("FAIL {some_id} 2 {reason}") == :give_up(some_id, 2, reason)
 }
+
+// The parts of a reason, each with what a member should see of it.
+table Part    | bytes: List<u8>          | shown: Str {
+  letter      | [0x78]                   | "x"
+  accented    | [0xc3, 0xa9]             | "é"
+  emoji       | [0xf0, 0x9f, 0xa7, 0xac] | "🧬"
+  replacement | [0xef, 0xbf, 0xbd]       | "�"
+  escape      | [0x1b]                   | "?"
+  nul         | [0]                      | "?"
+  c1_control  | [0xc2, 0x9b]             | "?"
+  reversal    | [0xe2, 0x80, 0xae]       | "?"
+  latin1      | [0xe9]                   | "?"
+  cut_off     | [0xf0, 0x9f, 0xa7]       | "???"
+  surrogate   | [0xed, 0xa0, 0x80]       | "???"
+  space       | [0x20]                   | " "
+  tab         | [0x09]                   | " "
+  line_start  | [0x0d]                   | " "
+}
+
+type Padding = Int where 980 <= it <= 1_001
+
+test "a reason is cleaned, and then cut to whole characters" (
+  padding: Padding?,
+  parts: List<Part>,
+) {
+  start = "x".repeat(padding else 0)
+  var expected = (start + parts.map(part => part.shown).join("")).words().list().join(" ")
+  while expected.size > 1_000 { _ = expected.pop() }
+  if expected.is_empty() { expected = "no reason given" }
+
+  line = concat(["FAIL {some_id} 2 {start}", parts.flat_map(part => copy part.bytes)])
+  expect parse_renderer_command(line) == :give_up(some_id, 2, expected)
+}
+
+test "no bytes in a reason get a FAIL refused, or reach a terminal unsafely" (bytes: List<u8>) {
+  expect parse_renderer_command(concat(["FAIL {some_id} 2 ", bytes])) is :give_up(id, 2, reason)
+    and id == some_id
+    and reason.char_list().all(char => not char.is_unsafe_to_print())
+}

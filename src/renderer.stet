@@ -22,6 +22,9 @@ pub fn respond(edit connection: listener.Connection, command: RendererCommand, l
   // A full store mustn't cost a renderer its lease.
   claim before State.renew(_, _, _, _) { saved_state.Tx.allow_when_full called }
 
+  // Nor may it hide a failure from the members.
+  claim before State.give_up(_, _, _, _) { saved_state.Tx.allow_when_full called }
+
   // The picture that's saved is the bytes that followed the command, for the job that it named.
   claim before State.deliver(_, id, saved) {
     command is :deliver(named, size)
