@@ -15,6 +15,7 @@
 9. Resizing changes nothing about my request but its size and perhaps its id, and changes nobody else's request.
 10. A refused `RESIZE` changes nothing, and one that got `OK` survives a crash.
 11. A server starts again under the same memory limit with everything that it acknowledged, and we can then fetch, confirm and cancel.
+12. When the latest attempt at my unfinished job sends `FAIL`, I'm told, in words that are safe to print.
 
 ## Other rules
 - Insertion codes, such as `52A`, are refused. Such a residue takes its number's color.
@@ -39,7 +40,7 @@
 - The jobs may take half of the memory limit, going by an estimate that a restart doesn't change. A `REQUEST` or `RESIZE` that would add to them beyond that gets `ERR busy`, and all else goes on working.
 - Under a memory limit, requests that have chains or a line of over 1 KB take turns, with one at a time for each 64M. In a crowd of them, one gets `ERR busy` after waiting ten seconds, or at once if 70% of the limit is in use.
 - Pictures that overlap share the memory that the jobs leave. A delivery waits up to a second for its share, and is then read and refused with `ERR busy`, or with `missing` or `finished` if it's no longer wanted.
-- When the store is full, a command that adds data gets `ERR busy`. `CANCEL`, `CONFIRM` and `RENEW` still work while its reserve lasts, and a job whose lease ends still goes back in the queue.
+- When the store is full, a command that adds data gets `ERR busy`. `CANCEL`, `CONFIRM`, `RENEW` and `FAIL` still work while its reserve lasts, and a job whose lease ends still goes back in the queue.
 - A confirmation or cancellation takes effect at once, even during a fetch. The picture leaves the disk after its last requester has left and its last fetch has ended.
 - A fetch works when the store is full, and a slow one holds nobody up. Its connection is ended if the disk can't be read, if the client reads nothing for a minute, or if the server stops.
 - A residue's number may have a plus sign or leading zeros, which make no difference.

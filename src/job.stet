@@ -8,7 +8,7 @@ pub type Member = Text
 pub type Priority = Int where 0 <= it <= 9  // 9 is the most urgent.
 
 pub const max_picture_size = 32 << 20
-const max_reason_size = 1_000
+pub const max_reason_size = 1_000
 
 // The memory for a job without its colors and for a request, each with its keys in the indexes.
 const job_bytes = 4 << 10

@@ -1,7 +1,7 @@
 // Parses a line into a command.
 import ./access { Role }
 import ./figure { Ability, Figure, Pixels }
-import ./job { PictureSize, Priority, Reason }
+import ./job { max_reason_size, PictureSize, Priority, Reason }
 import ./notation
 import ./rejection { Rejection }
 import ./state { JobId }
@@ -58,7 +58,7 @@ pub fn parse_member_command(line: [u8]) -> MemberCommand fails Rejection {
       and notation.spells_size(size, width, height)
   }
 
-  words = (line.utf8() else fail Rejection.unknown).words().list()
+  words = as_text(line).words().list()
   match words {
     ["REQUEST", priority, ..] =>
       :request(parse_priority(priority) else fail Rejection.priority, figure.parse(words[2..]))
@@ -94,8 +94,14 @@ pub fn parse_renderer_command(line: [u8]) -> RendererCommand fails Rejection {
     }
   }
 
-  words = (line.utf8() else fail Rejection.unknown).words().list()
-  match words {
+  // Only a reason may hold bytes that aren't UTF-8.
+  parts = line.words().list()
+  if parts is [word, id, attempt, ..] and word == "FAIL" {
+    (id_text, attempt_text) = (as_text(id), as_text(attempt))
+    return :give_up(parse_id(id_text), parse_attempt(attempt_text), clean_reason(parts[3..]))
+  }
+
+  match as_text(line).words().list() {
     ["TAKE", "CHAINS"] => :take_job(:chains, 0s)
     ["TAKE", "CHAINS", seconds] => :take_job(:chains, parse_wait(seconds))
     ["TAKE"] => :take_job(:plain, 0s)
@@ -103,8 +109,6 @@ pub fn parse_renderer_command(line: [u8]) -> RendererCommand fails Rejection {
     ["RENEW", id, attempt] => :renew(parse_id(id), parse_attempt(attempt))
     ["DELIVER", id, size] =>
       :deliver(parse_id(id), parse_picture_size(size) else fail Rejection.size)
-    ["FAIL", id, attempt, ..] =>
-      :give_up(parse_id(id), parse_attempt(attempt), parse_reason(words[3..]))
     ["TAKE" | "RENEW" | "DELIVER" | "FAIL", ..] => fail Rejection.arguments
     else => fail Rejection.unknown
   }
@@ -112,11 +116,22 @@ pub fn parse_renderer_command(line: [u8]) -> RendererCommand fails Rejection {
 
 fn parse_picture_size(word: Str) -> PictureSize? { PictureSize.of(try word.parse_digits(10)) }
 
-// A reason ends up on a member's terminal.
-fn parse_reason(words: [Str]) -> Reason fails Rejection {
-  text = words.join(" ")
-  if text.char_list().any(char => char.is_unsafe_to_print()) { fail Rejection.message }
-  Reason.of(text) else fail Rejection.message
+fn as_text(bytes: [u8]) -> Str fails Rejection { bytes.utf8() else fail Rejection.unknown }
+
+// A reason ends up on a member's terminal. It's cleaned and never refused, since the members would
+// then not hear of the failure.
+fn clean_reason(words: [[u8]]) -> Reason {
+  if words.is_empty() { return "no reason given" }
+
+  bytes = words.join(" ")
+  var text = "", at = 0
+  while at < bytes.size {
+    (char, size) = bytes.decode_char(at) else ('?', 1)
+    text.push_char(if char.is_unsafe_to_print() { '?' } else { char })
+    at += size
+  }
+
+  text.first_bytes(max_reason_size)
 }
 
 fn parse_wait(word: Str) -> Duration fails Rejection {

@@ -19,4 +19,3 @@ pub type Rejection =
   | finished    // The job already has a result.
   | unfinished  // The job has no result yet.
   | failed      // The job has no picture, because its renderer gave up.
-  | message     // The reason for giving up is empty, too long or unsafe to print.

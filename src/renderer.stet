@@ -48,7 +48,11 @@ pub fn respond(edit connection: listener.Connection, command: RendererCommand, l
       "OK"
     }
     :give_up(id, attempt, reason) => {
-      database.change(rules.no_caller(), (state, _) => state.give_up(id, attempt, reason))
+      database.change(rules.no_caller(), (state, tx) => {
+        tx.allow_when_full()
+        state.give_up(id, attempt, reason)
+      })
+
       "OK"
     }
   }
