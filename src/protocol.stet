@@ -94,6 +94,10 @@ pub fn parse_renderer_command(line: [u8]) -> RendererCommand fails Rejection {
     }
   }
 
+  claim if succeeds and result is :give_up(_, _, reason) {
+    every char in reason.char_list() { not char.is_unsafe_to_print() }
+  }
+
   // Only a reason may hold bytes that aren't UTF-8.
   parts = line.words().list()
   if parts is [word, id, attempt, ..] and word == "FAIL" {
@@ -121,11 +125,15 @@ fn as_text(bytes: [u8]) -> Str fails Rejection { bytes.utf8() else fail Rejectio
 // A reason ends up on a member's terminal. It's cleaned and never refused, since the members would
 // then not hear of the failure.
 fn clean_reason(words: [[u8]]) -> Reason {
+  claim every char in result.char_list() { not char.is_unsafe_to_print() }
+
   if words.is_empty() { return "no reason given" }
 
   bytes = words.join(" ")
   var text = "", at = 0
   while at < bytes.size {
+    invariant every char in text.char_list() { not char.is_unsafe_to_print() }
+
     (char, size) = bytes.decode_char(at) else ('?', 1)
     text.push_char(if char.is_unsafe_to_print() { '?' } else { char })
     at += size
