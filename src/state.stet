@@ -540,6 +540,9 @@ pub fn State.withdraw(edit self, member: Member, id: JobId) fails Rejection {
   claim identical(@pieces, (old self).pieces)
   claim if succeeds and @jobs.row(id) is none { @is_gone_or_marked(id) }
 
+  // It doesn't read the picture, which may be damaged.
+  claim never uses store.DiskReads
+
   match @job_of(member, id).without(member) {
     some(job) => @jobs.put(id, job)
     none => {
@@ -577,6 +580,7 @@ pub fn State.confirm(edit self, member: Member, id: JobId) fails Rejection {
   claim @has_same_progress(old self)
   claim @has_same_jobs_except(old self, id)
   claim identical(@pieces, (old self).pieces)
+  claim never uses store.DiskReads
 
   if @job_of(member, id).stage is not :finished(_) { fail Rejection.unfinished }
   @withdraw(member, id)
