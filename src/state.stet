@@ -538,7 +538,9 @@ pub fn State.withdraw(edit self, member: Member, id: JobId) fails Rejection {
 
   // A picture stays whole for any fetch that has begun, and is marked to follow its job.
   claim identical(@pieces, (old self).pieces)
-  claim if succeeds and @jobs.row(id) is none { @is_gone_or_marked(id) }
+  claim if succeeds and @jobs.row(id) is none and (old self).has_whole_pictures() {
+    @is_gone_or_marked(id)
+  }
 
   // It doesn't read the picture, which may be damaged.
   claim never uses store.DiskReads
@@ -546,10 +548,8 @@ pub fn State.withdraw(edit self, member: Member, id: JobId) fails Rejection {
   match @job_of(member, id).without(member) {
     some(job) => @jobs.put(id, job)
     none => {
+      if @is_ready(id) { @leftovers.put(id, Leftover { due: Moment.epoch() }) }
       @jobs.remove(id)
-      if not @pieces.all().under(id).limit(1).keys().is_empty() {
-        @leftovers.put(id, Leftover { due: Moment.epoch() })
-      }
     }
   }
 }
