@@ -2,6 +2,7 @@
 """Flips a bit in a picture on the built server's disk."""
 import pathlib
 import random
+import shutil
 import time
 
 from harness import MEMBERS, Client, Server
@@ -10,12 +11,13 @@ PICTURE_SIZE = 20 << 20
 
 
 def flip_bit(folder, marker):
-    """Flips a bit in the one place where the store's tables have these bytes."""
+    """Flips a bit in the one place where the store's tables have these bytes. Returns the file."""
     tables = pathlib.Path(folder).glob("store/*.table")
     [path] = [table for table in tables if marker in table.read_bytes()]
     contents = bytearray(path.read_bytes())
     contents[contents.index(marker)] ^= 1
     path.write_bytes(contents)
+    return path
 
 
 def is_cut_off(job):
@@ -37,7 +39,8 @@ def give_up_damaged_picture(command):
         process.terminate()
         process.wait()
 
-    flip_bit(command, pictures[0][30_000:30_032])
+    shutil.copytree(command, f"{command}-backup")
+    damaged = flip_bit(command, pictures[0][30_000:30_032])
     with server:
         ann = Client("MEMBER", MEMBERS[0])
         assert is_cut_off(jobs[0])
@@ -48,6 +51,18 @@ def give_up_damaged_picture(command):
         again = ann.ask("REQUEST 0 p0 front 8x6")
         assert again not in jobs
         assert ann.listing("LIST")[-1] == f"{again} queued 0 0 p0 front 8x6"
+
+    # This is README.md's way to recover. The pictures then leave the disk again.
+    shutil.copy(f"{command}-backup/store/{damaged.name}", damaged)
+    with server:
+        ann = Client("MEMBER", MEMBERS[0])
+        assert ann.job_ids() == jobs[1:] + [again]
+        for job in jobs[1:]:
+            ann.ask(f"CONFIRM {job}")
+        deadline = time.monotonic() + 120
+        while damaged.exists():
+            assert time.monotonic() < deadline, "the pictures stayed on the disk"
+            time.sleep(0.5)
 
 
 if __name__ == "__main__":
