@@ -1,7 +1,7 @@
 # Notes
 
 ## Open questions about the spec
-- If I resize a request into a picture that I've already asked for, which priority should my one remaining request have? It gets the resized request's, since the ticket says that's kept, and repeating a `REQUEST` does the same. So resizing a request at 1 onto one at 9 leaves it at 1. The other choice is the higher of the two.
+- Should a full server keep more room for pictures? The ticket's cases need about half of the limit for jobs, which leaves enough for a picture of about 1% of it. A larger one gets `ERR busy` until members have made room or the limit is raised.
 
 ## What must always hold
 1. I get the picture that I asked for. My request shares a job only with requests that give every residue of every chain the same color, and have the same structure, view and size.
@@ -12,10 +12,11 @@
 6. My job isn't stuck because a renderer died.
 7. A renderer that hasn't said that it draws chains is never handed a figure with one.
 8. Once my fetch has begun I get the whole picture, whoever confirms or cancels meanwhile.
-9. Resizing changes nothing about my request but its size and perhaps its id, and changes nobody else's request.
+9. Resizing changes nothing about my request but its size and perhaps its id, unless it merges two of mine, and changes nobody else's request.
 10. A refused `RESIZE` changes nothing, and one that got `OK` survives a crash.
 11. A server starts again under the same memory limit with everything that it acknowledged, and we can then fetch, confirm and cancel.
 12. When the latest attempt at my unfinished job sends `FAIL`, I'm told, in words that are safe to print.
+13. Resizing never lowers the priority at which I'm waiting for a picture.
 
 ## Other rules
 - Insertion codes, such as `52A`, are refused. Such a residue takes its number's color.
@@ -31,7 +32,7 @@
 - A request that joins a job is as old as that job, and comes just after the requests that were there first. Resizing keeps that age. A job is as old as its oldest request, and `LIST` and `INBOX` go by the ages of the member's own requests.
 - Requests that shared a job before `RESIZE` existed are equally old. If they're resized apart, the job that was made first goes first.
 - A resized request leaves its job, which stays for any others, and joins or starts the job for the new size as a `REQUEST` would. So it may be `rendering` or `ready` at once, and a late picture of the old size never reaches it.
-- Resizing into a picture that I've already asked for leaves me one request, with the resized one's priority and the older one's age.
+- Resizing into a picture that I've already asked for leaves me one request, with the higher of the two priorities and the older one's age.
 - A job that's being rendered isn't interrupted for a more urgent one.
 - A job is dropped when its last requester leaves, even during its render. A later request starts a new job.
 - The first picture to be delivered counts, even if its renderer's lease has ended. Only the latest attempt can renew or fail a job, which it can do late if nobody has taken the job since.

@@ -823,10 +823,33 @@ test "resizing into one's own other request leaves one, in the older one's place
     older = request("ann", "2 m front 8x6")
     between = request("ann", "5 n front 8x6")
     newer = request("ann", "7 m front 16x12")
-    (from, size, to, priority) = each((older, "16x12", newer, 2), (newer, "8x6", older, 7))
+    (from, size, to) = each((older, "16x12", newer), (newer, "8x6", older))
     expect resize("ann", from, size) == to
     expect send("ann", "LIST")
-      == "OK 2\n{to} queued {priority} {priority} m front {size}\n{between} queued 5 5 n front 8x6"
+      == "OK 2\n{to} queued 7 7 m front {size}\n{between} queued 5 5 n front 8x6"
+  })
+}
+
+test "resizing into one's own other request keeps the higher priority, until it's repeated" {
+  with_server(() => {
+    (first_priority, second_priority) = each((9, 1), (1, 9))
+    first = request("ann", "{first_priority} p v 8x6")
+    second = request("ann", "{second_priority} p v 9x9")
+    _ = request("bob", "5 q v 8x6")
+    expect resize("ann", second, "8x6") == first
+    expect send("ann", "LIST") == "OK 1\n{first} queued 9 9 p v 8x6"
+    expect_queue(["p v 8x6", "q v 8x6"])
+
+    expect request("ann", "1 p v 8x6") == first
+    expect send("ann", "LIST") == "OK 1\n{first} rendering 1 1 p v 8x6"
+  })
+}
+
+test "a resized request doesn't take on someone else's priority" {
+  with_server(() => {
+    urgent = request("bob", "9 p v 8x6")
+    expect resize("ann", request("ann", "1 p v 9x9"), "8x6") == urgent
+    expect send("ann", "LIST") == "OK 1\n{urgent} queued 1 9 p v 8x6"
   })
 }
 

@@ -447,10 +447,21 @@ pub fn State.resize(
     }
   }
 
-  // The request keeps its priority and its age, or takes the age of an older one that it absorbs.
-  claim if succeeds { @request_of(member, result) == before.request_of(member, id) }
+  // The request keeps its priority and its age, unless it absorbs a more urgent or an older one.
+  claim if succeeds and before.request_of(member, id) is some(priority) {
+    @request_of(member, result) == max(priority, before.request_of(member, result) else priority)
+  }
+
   claim if succeeds and before.age_of(member, id) is some(age) {
     @age_of(member, result) == min(age, before.age_of(member, result) else age)
+  }
+
+  // Nobody is left waiting at a lower priority than before, for any picture.
+  claim every anyone: Member, other_id: JobId {
+    if succeeds and before.request_of(anyone, other_id) is some(was) {
+      followed = if anyone == member and other_id == id { result } else { other_id }
+      @request_of(anyone, followed) is some(now) and now >= was
+    }
   }
 
   // No other request, render or picture is disturbed, and a new job starts in the queue.
@@ -491,8 +502,9 @@ pub fn State.resize(
   figure = Figure { ..current.figure.value, width, height }
   (priority, age) = (current.requesters[member], current.age_of(id, member))
   resized_id = match @job_for(figure) {
-    some((shared_id, _)) => {
-      _ = @jobs.update(shared_id, job => job.join(shared_id, member, priority, age))
+    some((shared_id, shared)) => {
+      higher = max(priority, shared.requesters.get(member) else priority)
+      _ = @jobs.update(shared_id, job => job.join(shared_id, member, higher, age))
       shared_id
     }
     none => {

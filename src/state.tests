@@ -322,7 +322,8 @@ fn Model.apply(edit self, step: Step) -> JobId? {
       if @jobs[from].status is not :queued { return none }
       job = @job_for(@jobs[from].meaning, width)
       @requests[at].job = job
-      @keep_one_request(person, job, @requests[at].priority)
+      own = @requests.filter(it => it.person == person and it.job == job)
+      @keep_one_request(person, job, own.map(it => it.priority).max() else panic("none"))
       id_of(job)
     }
     :cancel(person, job) => if @remove_request(person, job) { id_of(job) } else { none }
