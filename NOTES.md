@@ -42,7 +42,7 @@
 - Under a memory limit, requests that have chains or a line of over 1 KB take turns, with one at a time for each 64M. In a crowd of them, one gets `ERR busy` after waiting ten seconds, or at once if 70% of the limit is in use.
 - Pictures that overlap share the memory that the jobs leave. A delivery waits up to a second for its share, and is then read and refused with `ERR busy`, or with `missing` or `finished` if it's no longer wanted.
 - When the store is full, a command that adds data gets `ERR busy`. `CANCEL`, `CONFIRM`, `RENEW` and `FAIL` still work while its reserve lasts, and a job whose lease ends still goes back in the queue.
-- A confirmation or cancellation takes effect at once, even during a fetch. The picture leaves the disk after its last requester has left and its last fetch has ended.
+- A confirmation or cancellation takes effect at once, even during a fetch. The picture leaves the disk after its last requester has left and its last fetch has ended, unless a file is damaged (see README.md).
 - A fetch works when the store is full, and a slow one holds nobody up. Its connection is ended if the disk can't be read, if the client reads nothing for a minute, or if the server stops.
 - A residue's number may have a plus sign or leading zeros, which make no difference.
 - Renderers are trusted. Any of them can act on a job whose id it knows, and a picture's bytes aren't checked.

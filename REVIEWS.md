@@ -1,4 +1,5 @@
 # Reviews
+Bugs 1, 2, 3 and 5 have since been fixed, and so have the first two points for the owner. Bug 4 stays, and README.md says how to recover from it.
 
 ## 2027-01-07, at 6d5def6
 There are two bugs, both after restarting a server whose memory is full or nearly so. Neither lost data: with a higher limit the server came back with its requests. Both need a memory limit (`STET_MEMORY` here) and more jobs than README.md advises for it, but the server had accepted every one of them. Nothing was found in `RESIZE` or in merging.
