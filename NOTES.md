@@ -23,7 +23,7 @@
 - A view is a word, compared by its spelling. A revised structure needs a new name.
 - Requests never expire, even those of someone who has left. To clear them, give that name a new token and cancel them.
 - Members are trusted colleagues. They have no quota but their number of requests, and may see a shared job's priority, stage and age.
-- Every request is answered within two seconds, without holding up other clients.
+- Every request is answered within two seconds, without holding up other clients, unless it has to wait for memory as below.
 - `CHAINS` counts only for the `TAKE` that says it. A job with a chain stays queued for as long as no renderer sends that.
 - A waiting renderer gets a job that it can draw as soon as one is queued or requeued, whoever else is waiting. If several can draw it, any of them may get it.
 - A request joins a job at any stage, so one for a picture that's still kept goes straight to the inbox. Asking again is the way to retry a failed job.
@@ -38,9 +38,9 @@
 - The first picture to be delivered counts, even if its renderer's lease has ended. Only the latest attempt can renew or fail a job, which it can do late if nobody has taken the job since.
 - A job whose renderers keep dying is retried until its requesters cancel it.
 - A lease outlasts its connection and a restart, and goes on running while the server is down. It follows the machine's clock, so setting that forward ends it early. If the clock is set back or `--lease` is lowered, it ends at most one lease and 70 seconds later.
-- The jobs may take half of the memory limit, going by an estimate that a restart doesn't change. A `REQUEST` or `RESIZE` that would add to them beyond that gets `ERR busy`, and all else goes on working.
+- The jobs may take half of the memory limit, going by an estimate that a restart doesn't change. A `REQUEST` or `RESIZE` that would add to them beyond that gets `ERR busy`. Other commands go on working, though a large picture may not fit.
 - Under a memory limit, requests that have chains or a line of over 1 KB take turns, with one at a time for each 64M. In a crowd of them, one gets `ERR busy` after waiting ten seconds, or at once if 70% of the limit is in use.
-- Pictures that overlap share the memory that the jobs leave. A delivery waits up to a second for its share, and is then read and refused with `ERR busy`, or with `missing` or `finished` if it's no longer wanted.
+- Pictures that overlap share the memory that the jobs leave. A delivery waits up to a second for its share, and is then read and refused with `ERR busy`, or with `missing` or `finished` if it's no longer wanted. A slow renderer keeps its share for as long as it's sending.
 - When the store is full, a command that adds data gets `ERR busy`. `CANCEL`, `CONFIRM`, `RENEW` and `FAIL` still work while its reserve lasts, and a job whose lease ends still goes back in the queue.
 - A confirmation or cancellation takes effect at once, even during a fetch. The picture leaves the disk after its last requester has left and its last fetch has ended, unless a file is damaged (see README.md).
 - A fetch works when the store is full, and a slow one holds nobody up. Its connection is ended if the disk can't be read, if the client reads nothing for a minute, or if the server stops.
