@@ -4,61 +4,14 @@ import server/scenarios {
   checkpoint, close, move_clock, power_loss, send_sigterm, set_disk_fault, start, wait, write_bytes,
   write_bytes_until,
 }
+import ./scenes/helpers {
+  cut_power_and_restart, deliver, expect_marked_picture_to_leave_disk, expect_queue, has_picture,
+  is_marked_picture_on_disk, marked, members, picture_of_size, receive, reconnect_everyone,
+  renderers, request, resize, send, sign_in, start_shared_job, token_of, use_up_disk_space,
+  with_server,
+}
 
 with scenarios
-
-const members: List<Text> = ["ann", "bob", "cy"]
-const renderers: List<Text> = ["gpu1", "gpu2"]
-
-fn token_of(name: Str) -> Text { "secret-token-of-{name}" }
-
-fn tokens_of(names: [Text]) -> Text { names.map(name => "{name}:{token_of(name)}").join(",") }
-
-// Starts the server, with a connection for each member and renderer that has their name.
-fn with_server(lease: Str = "60", scenario: fn()) {
-  settings: List<Text> = [
-    "--listen",
-    "127.0.0.1:8090",
-    "--lease",
-    lease,
-    "MEMBERS={tokens_of(members)}",
-    "RENDERERS={tokens_of(renderers)}",
-  ]
-  scenarios.run(main, settings: settings.map(setting => setting[..]), () => {
-    connect_everyone()
-    scenario()
-  })
-}
-
-fn connect_everyone() {
-  for name in members { expect send(name, "MEMBER {token_of(name)}") == "OK {name}" }
-  for name in renderers {
-    expect send(name, "RENDERER {token_of(name)}") == "OK {name}"
-  }
-}
-
-fn cut_power_and_restart() {
-  power_loss()
-  start([])
-  reconnect_everyone()
-}
-
-fn reconnect_everyone() {
-  for name in members + renderers { close(name) }
-  connect_everyone()
-}
-
-// Sends a line on the named connection, which stays open. Returns the reply, or "" if there's none.
-fn send(connection: Str, line: Str) -> Text {
-  write_bytes(connection, "{line}\n", 5s).bytes().utf8_lossy().trim_end()
-}
-
-// Returns the job's id.
-fn request(member: Str, arguments: Str) -> Text {
-  reply = send(member, "REQUEST {arguments}")
-  expect reply.starts_with("OK ")
-  reply.trim_prefix("OK ")
-}
 
 test "requests for the same figure share a job, even across a power loss" {
   with_server(() => {
@@ -296,15 +249,6 @@ test "members and renderers can't use each other's commands" {
 
 // ## Results
 
-fn deliver(renderer: Str, id: Str, picture: [u8]) -> Text {
-  message = concat(["DELIVER {id} {picture.size}\n", picture])
-  write_bytes(renderer, message, 5s).bytes().utf8_lossy().trim_end()
-}
-
-fn has_picture(member: Str, id: Str, picture: [u8]) -> Bool {
-  write_bytes(member, "FETCH {id}\n", 5s).bytes() == concat(["OK {picture.size}\n", picture])
-}
-
 test "a picture stays in each inbox until that member confirms it or withdraws" {
   with_server(() => {
     picture: List<u8> = [0x89, 'P', 'N', 'G', '\r', '\n', 0, 0xff]
@@ -466,10 +410,6 @@ test "a reason is made short and safe to print, whatever it holds" {
 
 // ## Waiting
 
-fn receive(connection: Str) -> Text {
-  write_bytes(connection, "", 1s).bytes().utf8_lossy().trim_end()
-}
-
 test "a waiting renderer gets a new job, and a waiting member gets its result" {
   with_server(() => {
     expect send("gpu1", "TAKE 600") == ""
@@ -593,7 +533,7 @@ test "a plain TAKE passes over a job with a chain" {
 
 test "a waiting renderer gets a job that it can draw, whoever else is waiting" {
   with_server("2", () => {
-    expect send("gpu3", "RENDERER {token_of("gpu1")}") == "OK gpu1"
+    sign_in("gpu3", "gpu1")
     expect send("gpu1", "TAKE 30") == ""
     expect send("gpu2", "TAKE CHAINS 30") == ""
     id = request("ann", "5 {hemoglobin} A:1=#f00")
@@ -628,19 +568,6 @@ test "of two jobs that arrive at once, the plain renderer never gets the one wit
 }
 
 // ## Resizing
-
-// Returns the request's id afterward.
-fn resize(member: Str, id: Str, size: Str) -> Text {
-  reply = send(member, "RESIZE {id} {size}")
-  expect reply.starts_with("OK ")
-  reply.trim_prefix("OK ")
-}
-
-// Takes every queued job, and expects these figures in this order.
-fn expect_queue(figures: [Str]) {
-  for figure in figures { expect send("gpu1", "TAKE").ends_with(" 1 60 {figure}") }
-  expect send("gpu1", "TAKE") == "NONE"
-}
 
 test "a resized request keeps all but its size" {
   with_server(() => {
@@ -874,7 +801,7 @@ test "a waiting member hears of a picture that their resized request has found" 
     kept = request("bob", "5 m front 16x12")
     expect deliver("gpu1", kept, "png") == "OK"
     first = request("ann", "5 m front 8x6")
-    expect send("ann's laptop", "MEMBER {token_of("ann")}") == "OK ann"
+    sign_in("ann's laptop", "ann")
     expect send("ann's laptop", "INBOX 600") == ""
     _ = resize("ann", first, "16x12")
     expect receive("ann's laptop") == "OK 1\n{kept} ready m front 16x12 3"
@@ -1000,14 +927,6 @@ test "the longest wait gets its reply, and doesn't count as silence" {
 
 // ## Races and faults
 
-// Returns the id of a job that Ann and Bob share, and that gpu1 is rendering.
-fn start_shared_job() -> Text {
-  id = request("ann", "5 m front 8x6")
-  _ = request("bob", "5 m front 8x6")
-  expect send("gpu1", "TAKE").starts_with("OK {id} ")
-  id
-}
-
 test "a latecomer who races the last confirmation gets the picture or a new job" {
   with_server(() => {
     first = start_shared_job()
@@ -1031,9 +950,9 @@ test "a latecomer who races the last confirmation gets the picture or a new job"
 test "a fetch that races the last confirmation gets the whole picture or is refused" {
   with_server(() => {
     id = request("ann", "5 m front 8x6")
-    picture = List.filled_by(70_000, i => u8(i % 251))  // This takes two pieces.
+    picture = picture_of_size(70_000)  // This takes two pieces.
     expect deliver("gpu1", id, picture) == "OK"
-    expect send("ann's laptop", "MEMBER {token_of("ann")}") == "OK ann"
+    sign_in("ann's laptop", "ann")
     (fetched, reply) = simulate(only: [], () => {
       tasks.all(
         () => write_bytes("ann", "FETCH {id}\n", 5s),
@@ -1061,21 +980,12 @@ fn rest_of_fetch(connection: Str) -> List<u8> {
   rest.bytes()
 }
 
-fn marked_picture() -> List<u8> {
-  concat([List.filled_by(400_000, i => u8(i % 251)), "the last piece"])
-}
-
-fn expect_picture_to_leave_disk() {
-  wait(48h)  // The store erases removed rows from its files within a day.
-  expect scenarios.count_files_containing("the last piece") == 0
-}
-
 test "a fetch that has begun sends the whole picture, whoever confirms or cancels" {
   with_server(() => {
     id = start_shared_job()
-    picture = marked_picture()
+    picture = marked(picture_of_size(400_000))
     expect deliver("gpu1", id, picture) == "OK"
-    expect send("ann's laptop", "MEMBER {token_of("ann")}") == "OK ann"
+    sign_in("ann's laptop", "ann")
     start = begin_fetch("ann", id)
 
     leavers: List<Text> = each(["bob"], ["ann's laptop"], ["bob", "ann's laptop"])
@@ -1095,12 +1005,12 @@ test "a fetch that has begun sends the whole picture, whoever confirms or cancel
 test "a picture that everyone has left stays until its last fetch ends, however that ends" {
   with_server(() => {
     id = start_shared_job()
-    picture = marked_picture()
+    picture = marked(picture_of_size(400_000))
     whole = concat(["OK {picture.size}\n", picture])
     expect deliver("gpu1", id, picture) == "OK"
     starts = ["ann", "bob"].map(name => begin_fetch(name, id))
     for name in ["ann", "bob"] {
-      expect send("{name}'s laptop", "MEMBER {token_of(name)}") == "OK {name}"
+      sign_in("{name}'s laptop", name)
       expect send("{name}'s laptop", "CONFIRM {id}") == "OK"
     }
 
@@ -1108,7 +1018,7 @@ test "a picture that everyone has left stays until its last fetch ends, however 
     expect request("cy", "5 m front 8x6") != id
     expect starts[0] + rest_of_fetch("ann") == whole
     wait(10s)
-    expect scenarios.count_files_containing("the last piece") > 0
+    expect is_marked_picture_on_disk()
 
     match each("reads on", "hangs up", "stalls", "power fails") {
       "reads on" => expect starts[1] + rest_of_fetch("bob") == whole
@@ -1117,20 +1027,20 @@ test "a picture that everyone has left stays until its last fetch ends, however 
       else => {}
     }
 
-    expect_picture_to_leave_disk()
+    expect_marked_picture_to_leave_disk()
   })
 }
 
 test "a member who hangs up partway through a fetch keeps the picture" {
   with_server(() => {
     id = request("ann", "5 m front 8x6")
-    picture = List.filled_by(300_000, i => u8(i % 251))
+    picture = picture_of_size(300_000)
     expect deliver("gpu1", id, picture) == "OK"
     expect begin_fetch("ann", id).size < picture.size
     close("ann")
     wait(1s)
 
-    expect send("ann", "MEMBER {token_of("ann")}") == "OK ann"
+    sign_in("ann", "ann")
     expect has_picture("ann", id, picture)
   })
 }
@@ -1163,7 +1073,7 @@ test "whatever fails, an acknowledged request is kept, and a retry doesn't doubl
 test "whatever fails, a picture is saved whole or not at all, and an acknowledged one is kept" {
   with_server(() => {
     id = start_shared_job()
-    picture = List.filled_by(70_000, i => u8(i % 251))  // This takes two pieces.
+    picture = picture_of_size(70_000)  // This takes two pieces.
     reply = simulate(() => deliver("gpu1", id, picture))
     reconnect_everyone()
 
@@ -1191,11 +1101,9 @@ test "whatever fails, one member's confirmation leaves the other's picture" {
 test "a large picture is all removed in the end, even if the disk is full or the power fails" {
   with_server(() => {
     id = request("ann", "5 m front 8x6")
-
-    // This takes three removals.
-    picture = concat([List.filled(40 * 65_536, u8(0)), "the last piece"])  // three removals
+    picture = marked(List.filled(40 * 65_536, u8(0)))  // This takes three removals.
     expect deliver("gpu1", id, picture) == "OK"
-    expect scenarios.count_files_containing("the last piece") > 0
+    expect is_marked_picture_on_disk()
     if each(true, false) {
       use_up_disk_space()
       expect send("bob", "REQUEST 5 another front 8x6") == "ERR busy"
@@ -1209,7 +1117,7 @@ test "a large picture is all removed in the end, even if the disk is full or the
       start([])
     }
 
-    expect_picture_to_leave_disk()
+    expect_marked_picture_to_leave_disk()
   })
 }
 
@@ -1225,12 +1133,6 @@ test "on a full disk a picture is refused, and can be delivered once there's roo
     expect deliver("gpu1", id, "png") == "OK"
     expect has_picture("ann", id, "png")
   })
-}
-
-// With `set_disk_fault(:full)` no write at all succeeds. This leaves the store the space that it
-// has kept in reserve. test/full.py fills the real server's memory.
-fn use_up_disk_space() {
-  scenarios.main_host().edit_disk(disk => { disk.free_bytes = 0 })
 }
 
 test "while the store is full, a renderer can renew, and members can cancel and confirm" {

@@ -53,7 +53,7 @@ test "a line that isn't UTF-8 is refused" {
   expect parse_renderer_command(concat(["TAKE ", [0xff]])) fails :unknown
 }
 
-test "a reason may have 1,000 bytes" {
+test "a reason of 1,000 bytes is kept whole" {
   reason = "x".repeat(1_000)
   expect parse_renderer_command("FAIL {some_id} 2 {reason}") == :give_up(some_id, 2, reason)
 }
