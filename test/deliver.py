@@ -72,7 +72,8 @@ def lose_room_during_delivery():
     with Server("--data", "crowded", STET_MEMORY="128M"):
         [job], renderer = request_jobs(1, ""), Client("RENDERER", "gpu")
         renderer.socket.sendall(f"DELIVER {job} {len(picture)}\n".encode() + picture[:-1])
-        fillers = fill(MEMBERS[1:2], FINEST)[MEMBERS[1]]
+        member = Client("MEMBER", MEMBERS[1])
+        fillers = fill([member], FINEST)[member.name]
         renderer.socket.sendall(picture[-1:])
         assert renderer.read_line() == "ERR busy"
 
@@ -82,7 +83,6 @@ def lose_room_during_delivery():
         assert deliver(renderer, fillers[0], b"png")
         assert renderer.send(f"DELIVER {fillers[0]} {len(picture)}", picture) == "ERR finished"
 
-        member = Client("MEMBER", MEMBERS[1])
         for filler in fillers:
             member.ask(f"CANCEL {filler}")
         assert deliver(renderer, job, picture)

@@ -3,10 +3,9 @@
 
 The figures are drawn at random, from a few seeds here and from more in slow/memory.py.
 """
-import itertools
 import random
 
-from harness import MEMBERS, Client, Server
+from harness import MEMBERS, Client, Server, fill, sign_in_members
 
 SEEDS = range(3, 7)
 
@@ -24,18 +23,6 @@ def draw_ranges(draw):
     chains = ",".join(map(str, range(chain_count)))
     whole = [f"{chains}:0..{2 * pieces - 2}=#f00"] if chains else []
     return " ".join(whole + [f"{2 * i + 1}=#00f" for i in range(pieces - 1)])
-
-
-def fill_with(ranges, sharer_count):
-    """Has groups of members ask for figures until ERR busy."""
-    members = [Client("MEMBER", name) for name in MEMBERS[1:]]
-    for number in itertools.count():
-        for sharer in range(sharer_count):
-            member = members[(number * sharer_count + sharer) % len(members)]
-            reply = member.send(f"REQUEST 0 m{number} front 8x6 {ranges}")
-            if not reply.startswith("OK"):
-                assert reply == "ERR busy", reply
-                return
 
 
 def try_each_command(job, structure, ranges):
@@ -74,7 +61,7 @@ def restart_when_full(seed):
     with server:
         owner = Client("MEMBER", MEMBERS[0])
         first, second = [owner.ask(f"REQUEST 0 {name} front 8x6 {ranges}") for name in "ab"]
-        fill_with(ranges, sharer_count)
+        fill(sign_in_members(MEMBERS[1:]), ranges, sharer_count)
         refused, acknowledged = try_each_command(first, "a", ranges), lists()
 
     with server:

@@ -1,35 +1,25 @@
 #!/usr/bin/env python3
 """Runs the built server with its memory full, and with no room for another connection."""
-import itertools
 import random
 import socket
 import time
 
-from harness import MAX_PICTURE_SIZE, MEMBERS, PORT, Client, Server, gradient, token_of
+from harness import MAX_PICTURE_SIZE, MEMBERS, PORT, STRIPES, Client, Server
+from harness import fill, gradient, sign_in_members, token_of
 
-FILLER_NUMBERS = itertools.count()
 CROWD_SIZE = 200  # A server with 64 MB has room for at most 128 connections.
 
 
 def fill_memory(fillers):
-    """Requests new figures until even the smallest is refused.
-
-    The fillers take turns, so that memory runs out before anyone's quota does.
-    """
+    """Requests new figures until even the smallest is refused."""
     for range_count in [1_000, 100, 0]:
-        ranges = " ".join(gradient()[:range_count])
-        for number in FILLER_NUMBERS:
-            filler = fillers[number % len(fillers)]
-            reply = filler.send(f"REQUEST 0 filler{number} front 8x6 {ranges}")
-            if not reply.startswith("OK"):
-                assert reply == "ERR busy", reply
-                break
+        fill(fillers, " ".join(gradient()[:range_count]))
 
 
 def make_room_in_full_store():
     ann, bob = Client("MEMBER", MEMBERS[0]), Client("MEMBER", MEMBERS[1])
     renderer = Client("RENDERER", "gpu")
-    fillers = [Client("MEMBER", name) for name in MEMBERS[2:]]
+    fillers = sign_in_members(MEMBERS[2:])
     jobs = []
     for structure in ["done", "slow"]:
         [job] = {member.ask(f"REQUEST 9 {structure} front 8x6") for member in [ann, bob]}
@@ -53,14 +43,14 @@ def make_room_in_full_store():
 
     # Giving up requests makes room for new ones.
     for filler in fillers:
-        for line in filler.listing("LIST"):
-            filler.ask(f"CANCEL {line.split()[0]}")
+        for job in filler.job_ids():
+            filler.ask(f"CANCEL {job}")
     bob.ask("REQUEST 5 another front 8x6")
 
 
 def keep_largest_picture(structure, picture, names):
     """Returns the id of a finished job that these members share."""
-    request = f"REQUEST 5 {structure} front 8x6 {' '.join(gradient())}"
+    request = f"REQUEST 5 {structure} front 8x6 {STRIPES}"
     [job] = {Client("MEMBER", name).ask(request) for name in names}
     Client("RENDERER", "gpu").ask(f"DELIVER {job} {len(picture)}", picture)
     return job
@@ -70,7 +60,7 @@ def serve_others_beside_slow_readers(job, picture):
     """A reply that's waiting to be read mustn't hold the memory that other clients need."""
     replies = {
         f"FETCH {job}": f"OK {len(picture)}\n".encode() + picture,
-        f"SHOW {job}": f"OK kept front 8x6 {' '.join(gradient())}\n".encode(),
+        f"SHOW {job}": f"OK kept front 8x6 {STRIPES}\n".encode(),
         "LIST": f"OK 1\n{job} ready 5 5 kept front 8x6\n".encode(),
         "INBOX": f"OK 1\n{job} ready kept front 8x6 {len(picture)}\n".encode(),
     }
@@ -91,8 +81,8 @@ def serve_others_beside_slow_readers(job, picture):
 
 def collect_from_full_store(jobs, picture):
     """Collecting pictures and giving them up is how members make room, so it mustn't need any."""
-    members = [Client("MEMBER", name) for name in MEMBERS[1:3]]
-    fillers = [Client("MEMBER", name) for name in MEMBERS[3:]]
+    members = sign_in_members(MEMBERS[1:3])
+    fillers = sign_in_members(MEMBERS[3:])
     for command, job in jobs.items():
         for member in members:  # The first leaves a shared job, and the second removes it.
             fill_memory(fillers)
@@ -104,12 +94,12 @@ def collect_from_full_store(jobs, picture):
 def leave_during_fetch(jobs, picture):
     """The only requester leaves from a second connection, while memory is full."""
     reader, other = Client("MEMBER", MEMBERS[1]), Client("MEMBER", MEMBERS[1])
-    fillers = [Client("MEMBER", name) for name in MEMBERS[3:]]
+    fillers = sign_in_members(MEMBERS[3:])
     for command, job in jobs.items():
         fill_memory(fillers)
         assert reader.ask(f"FETCH {job}") == str(len(picture))
         other.ask(f"{command} {job}")
-        assert not any(line.startswith(job) for line in other.listing("LIST"))
+        assert job not in other.job_ids()
         assert other.send(f"FETCH {job}") == "ERR missing"
 
         time.sleep(2)  # A picture that nobody was fetching would have gone by now.

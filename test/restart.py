@@ -8,7 +8,7 @@ import signal
 import time
 from concurrent.futures import ThreadPoolExecutor
 
-from harness import CHAINED, FINEST, MEMBERS, STRIPES, Client, Server, fill
+from harness import CHAINED, FINEST, MEMBERS, STRIPES, Client, Server, fill, sign_in_members
 
 ANN, FILLERS = MEMBERS[0], MEMBERS[1:11]
 
@@ -16,7 +16,7 @@ ANN, FILLERS = MEMBERS[0], MEMBERS[1:11]
 def cancel_after_restart(limit, at_least, stop_signal):
     server = Server("--data", f"stripes-{limit}-{stop_signal.name}", STET_MEMORY=limit)
     with server as process:
-        jobs = fill(FILLERS, STRIPES)
+        jobs = fill(sign_in_members(FILLERS), STRIPES)
         assert sum(map(len, jobs.values())) >= at_least
         process.send_signal(stop_signal)
         process.wait()
@@ -39,7 +39,8 @@ def work_after_restart(limit, at_least, lease):
         figure = ann.ask(f"SHOW {a0}")
         for job in [a0, a1, a2]:
             renderer.ask(f"DELIVER {job} {len(picture)}", picture)
-        assert sum(map(len, fill(FILLERS, FINEST).values())) >= at_least
+        jobs = fill(sign_in_members(FILLERS), FINEST)
+        assert sum(map(len, jobs.values())) >= at_least
         assert renderer.ask("TAKE CHAINS").startswith(f"{a3} 1 ")
         process.terminate()
         process.wait()
@@ -65,9 +66,11 @@ def answer_crowd_when_full():
     short_line = " ".join([f"{chains}:*=#f00"] + [f"{2 * i}=#00f" for i in range(80)])
     server = Server("--data", "crowd", STET_MEMORY="64M")
     with server:
-        job = fill([ANN], FINEST)[ANN][0]
+        ann = Client("MEMBER", ANN)
+        job = ann.ask(f"REQUEST 0 m0 front 8x6 {FINEST}")
+        fill([ann], FINEST)
     with server:
-        crowd = [Client("MEMBER", ANN) for _ in range(120)]
+        crowd = sign_in_members([ANN] * 120)
         for ranges in [FINEST, CHAINED, short_line]:
             request, show = f"REQUEST 1 m0 front 8x6 {ranges}", f"SHOW {job}"
             for turn, member in enumerate(crowd):

@@ -5,7 +5,8 @@ import time
 import timeit
 from concurrent.futures import ThreadPoolExecutor
 
-from harness import MAX_PICTURE_SIZE, MAX_RANGES, MEMBERS, Client, Server, gradient
+from harness import MAX_PICTURE_SIZE, MAX_RANGES, MEMBERS, STRIPES, WORDIEST, Client, Server
+from harness import gradient, sign_in_members
 
 MAX_LINE_SIZE = 128 << 10
 MAX_REQUESTS = 1_000
@@ -25,7 +26,7 @@ def share_largest_picture(picture):
 
     [job] = set(as_each_member(request_shuffled))
     renderer = Client("RENDERER", "gpu")
-    assert renderer.ask("TAKE") == f"{job} 1 600 1UBQ front 32768x32768 {' '.join(gradient())}"
+    assert renderer.ask("TAKE") == f"{job} 1 600 1UBQ front 32768x32768 {STRIPES}"
     assert renderer.send("TAKE") == "NONE"
     renderer.ask(f"DELIVER {job} {len(picture)}", picture)
     return job
@@ -66,7 +67,7 @@ def list_detailed_figures():
         return min(timeit.repeat(lambda: member.listing("LIST"), number=1, repeat=200))
 
     plain = time_list(MEMBERS[2], "")
-    detailed = time_list(MEMBERS[3], " ".join(gradient()))
+    detailed = time_list(MEMBERS[3], STRIPES)
     assert detailed < 3 * plain, f"LIST took {detailed / plain:.0f} times as long"
 
 
@@ -113,7 +114,7 @@ def answer_costly_requests():
 def list_during_costly_requests():
     """A short command doesn't wait its turn behind long ones, even if they take every thread."""
     ranges = [f"{2 * i}=#00f" for i in range(2_500)] + [f"{i}:1=#f00" for i in range(2_500)]
-    members = [Client("MEMBER", name) for name in MEMBERS[10:]]
+    members = sign_in_members(MEMBERS[10:])
     bystander = Client("MEMBER", MEMBERS[5])
     start = time.monotonic()
     for member in members:
@@ -127,10 +128,8 @@ def list_during_costly_requests():
 
 
 def render_most_detailed_figure():
-    chains = ",".join(str(chain) for chain in range(1_000, 1_100))
-    stripes = " ".join(f"{-999_999_000 + 2 * i}=#00f" for i in range(98))
     member, renderer = Client("MEMBER", MEMBERS[6]), Client("RENDERER", "gpu")
-    job = member.ask(f"REQUEST 9 4HHB front 8x6 {chains}:*=#f00 {stripes} X,Y:1=#0f0")
+    job = member.ask(f"REQUEST 9 4HHB front 8x6 {WORDIEST}")
     figure = member.ask(f"SHOW {job}")
     assert len(figure.split()) == 3 + 10_000
     assert renderer.ask("TAKE CHAINS") == f"{job} 1 600 {figure}"
@@ -138,11 +137,8 @@ def render_most_detailed_figure():
 
 def resize_most_detailed_figure():
     """Many members resize it at once, each to a size of their own, and then all to one size."""
-    chains = " ".join(f"{chain}:*=#f00" for chain in range(1_000, 1_100))
-    stripes = " ".join(f"{-999_999_000 + 2 * i}=#00f" for i in range(98))
-    members = [Client("MEMBER", name) for name in MEMBERS[2:]]
-    request = f"REQUEST 0 4HHB top 8x6 {chains} {stripes} X,Y:1=#0f0"
-    jobs = [member.ask(request) for member in members]
+    members = sign_in_members(MEMBERS[2:])
+    jobs = [member.ask(f"REQUEST 0 4HHB top 8x6 {WORDIEST}") for member in members]
     ranges = members[0].ask(f"SHOW {jobs[0]}").split()[3:]
     assert len(ranges) == 10_000
 
