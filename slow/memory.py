@@ -7,18 +7,18 @@ import sys
 sys.path.insert(0, str(pathlib.Path(__file__).resolve().parent.parent / "test"))
 
 import deliver
-import filled
-import restart
+import restart_random_figures
+import restart_when_full
 
 
 def main():
     for stop_signal in [signal.SIGTERM, signal.SIGKILL]:
-        restart.cancel_after_restart("128M", 250, stop_signal)
-        restart.cancel_after_restart("400M", 1_000, stop_signal)
-    restart.work_after_restart("400M", 400, lease=20)
+        restart_when_full.cancel_after_restart("128M", 250, stop_signal)
+        restart_when_full.cancel_after_restart("400M", 1_000, stop_signal)
+    restart_when_full.work_after_restart("400M", 400, lease=20)
     deliver.deliver_at_advised_limit(1_000)
     for seed in range(24):
-        filled.restart_when_full(seed)
+        restart_random_figures.fill_and_restart(seed)
         deliver.deliver_with_any_memory(seed)
 
 

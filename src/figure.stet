@@ -10,7 +10,8 @@ const max_name_size = 128
 const max_pixels = 32_768
 const max_ranges = 5_000
 
-// These were measured on the built server. test/filled.py fails if they're far too low.
+// These were measured on the built server. test/restart_random_figures.py fails if they're far
+// too low.
 const span_bytes = 24
 const chain_bytes = 48
 const chain_name_bytes = 24

@@ -1,4 +1,5 @@
-// What's refused when the disk is full, and what still works. test/full.py fills the memory.
+// What's refused when the disk is full, and what still works.
+// test/full_memory.py fills the memory.
 import server/scenarios { set_disk_fault, wait }
 import ./helpers {
   cut_power_and_restart, deliver, has_picture, request, send, start_shared_job, use_up_disk_space,

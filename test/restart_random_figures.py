@@ -53,7 +53,7 @@ def lists():
     return [Client("MEMBER", name).listing("LIST") for name in MEMBERS]
 
 
-def restart_when_full(seed):
+def fill_and_restart(seed):
     draw = random.Random(seed)
     ranges, sharer_count = draw_ranges(draw), draw.choice([1, 1, 3, 20])
     print(f"seed {seed}: {sharer_count} members for each job", flush=True)
@@ -76,4 +76,4 @@ def restart_when_full(seed):
 
 if __name__ == "__main__":
     for seed in SEEDS:
-        restart_when_full(seed)
+        fill_and_restart(seed)

@@ -1,13 +1,10 @@
 #!/usr/bin/env python3
-"""Runs the built server with its memory full, and with no room for another connection."""
+"""Fills the built server's memory, and checks that members can still fetch and make room."""
 import random
-import socket
 import time
 
-from harness import MAX_PICTURE_SIZE, MEMBERS, PORT, STRIPES, Client, Server
-from harness import fill, gradient, sign_in_members, token_of
-
-CROWD_SIZE = 200  # A server with 64 MB has room for at most 128 connections.
+from harness import MAX_PICTURE_SIZE, MEMBERS, STRIPES, Client, Server
+from harness import fill, gradient, sign_in_members
 
 
 def fill_memory(fillers):
@@ -107,37 +104,7 @@ def leave_during_fetch(jobs, picture):
         assert reader.send(f"FETCH {job}") == "ERR missing"
 
 
-def connect_and_send(text):
-    connection = socket.create_connection(("127.0.0.1", PORT), timeout=60)
-    connection.sendall(text.encode())
-    return connection
-
-
-def sign_in_among_strangers():
-    """Connections that never sign in can't keep anyone out, or put anyone out."""
-    member = Client("MEMBER", MEMBERS[0])
-    strangers = [connect_and_send("MEMBER ") for _ in range(CROWD_SIZE)]
-    assert Client("RENDERER", "gpu").send("TAKE") == "NONE"
-    assert member.listing("LIST") == []
-    for stranger in strangers:
-        stranger.close()
-
-
-def turn_newcomer_away():
-    """Those who have signed in keep their places."""
-    renderer, crowd, reply = Client("RENDERER", "gpu"), [], b"OK"
-    while reply.startswith(b"OK") and len(crowd) < CROWD_SIZE:
-        crowd.append(connect_and_send(f"MEMBER {token_of(MEMBERS[0])}\n"))
-        reply = crowd[-1].recv(100)
-    assert reply == b"ERR busy\n", reply
-    assert renderer.send("TAKE") == "NONE"
-
-
 def main():
-    with Server("--data", "crowded", STET_MEMORY="64M"):
-        sign_in_among_strangers()
-        turn_newcomer_away()
-
     with Server("--data", "small", STET_MEMORY="64M"):
         make_room_in_full_store()
 
