@@ -53,6 +53,11 @@ test "a line that isn't UTF-8 is refused" {
   expect parse_renderer_command(concat(["TAKE ", [0xff]])) fails :unknown
 }
 
+test "a renderer's line that isn't UTF-8 is refused as such, whatever else is wrong with it" {
+  start = each("FAIL ", "FAIL abc ", "RENEW abc ", "TAKE 1 2 3 ", "DELIVER {some_id} 1 ")
+  expect parse_renderer_command(concat([start, [0xff]])) fails :unknown
+}
+
 test "a reason of 1,000 bytes is kept whole" {
   reason = "x".repeat(1_000)
   expect parse_renderer_command("FAIL {some_id} 2 {reason}") == :give_up(some_id, 2, reason)

@@ -112,3 +112,20 @@ test "the longest wait gets its reply, and doesn't count as silence" {
     expect send(client, command) == reply
   })
 }
+
+test "a FAIL that's malformed closes the connection, but one for no job doesn't" {
+  with_server(() => {
+    id = request("ann", "5 m v 8x6")
+    _ = send("gpu1", "TAKE")
+    cases: List<(List<u8>, Text, Bool)> = [
+      (concat(["FAIL abc 1 oops\n"]), "ERR missing\n", true),
+      (concat(["FAIL {id} x oops\n"]), "ERR arguments\n", true),
+      (concat(["FAIL ", [0xff], " 1 oops\n"]), "ERR unknown\n", true),
+      (concat(["FAIL {"0".repeat(32)} 1 oops\n"]), "ERR missing\n", false),
+    ]
+    (line, refusal, is_closed) = each(cases)
+    reply = write_bytes("gpu2", line, 5s)
+    expect reply.bytes() == refusal and reply.is_closed() == is_closed
+    expect send("ann", "LIST") == "OK 1\n{id} rendering 5 5 m v 8x6"
+  })
+}

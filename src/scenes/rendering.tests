@@ -1,5 +1,5 @@
 // The order of the queue, and renderers' leases.
-import server/scenarios { move_clock, power_loss, start, wait }
+import server/scenarios { kill, move_clock, power_loss, start, wait, write_bytes }
 import ./helpers {
   cut_power_and_restart, reconnect_everyone, request, send, start_shared_job, with_server,
 }
@@ -131,5 +131,28 @@ test "a late renderer keeps a job that nobody else took, until nobody wants it" 
 
     expect send("ann", "CANCEL {id}") == "OK"
     expect send("gpu1", "RENEW {id} 1") == "ERR missing"
+  })
+}
+
+test "a late renderer can fail a job that nobody else took" {
+  with_server("1", () => {
+    id = request("ann", "5 m v 8x6")
+    _ = send("gpu1", "TAKE")
+    wait(3s)
+    expect send("ann", "LIST") == "OK 1\n{id} queued 5 5 m v 8x6"
+    expect send("gpu1", "FAIL {id} 1 too slow") == "OK"
+    expect send("ann", "INBOX") == "OK 1\n{id} failed m v 8x6 too slow"
+    expect send("gpu1", "TAKE") == "NONE"
+  })
+}
+
+test "a lease is cut short when the server restarts with a lower --lease" {
+  with_server("600", () => {
+    id = request("ann", "5 m v 8x6")
+    _ = send("gpu1", "TAKE")
+    kill()
+    start(["--listen", "127.0.0.1:8090", "--lease", "2"])
+    reconnect_everyone()
+    expect write_bytes("gpu2", "TAKE 72\n", 73s).bytes() == "OK {id} 2 2 m v 8x6\n"
   })
 }
