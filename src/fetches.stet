@@ -1,6 +1,6 @@
 // The fetches that are under way, whose pictures have to stay on the disk until they end. They
 // aren't saved, since none outlasts the server.
-import ./state { JobId }
+import ./job { JobId }
 
 pub type Holds { jobs: Map<Int, JobId> = Map(), last_number: Int = 0 }
 

@@ -2,7 +2,9 @@
 import server/store
 import ./figure { Figure }
 import ./rejection { Rejection }
-import ./state { JobId }
+
+// Later ids sort after earlier ones, and none is used twice.
+pub type JobId = Text
 
 pub type Member = Text
 pub type Priority = Int where 0 <= it <= 9  // 9 is the most urgent.

@@ -5,10 +5,10 @@ import server/rules
 import server/saved_state
 import server/store
 import ./fetches { Fetches }
-import ./job { Job, Member, Stage }
+import ./job { Job, JobId, Member, Stage }
 import ./memory
 import ./protocol { MemberCommand }
-import ./state { database, JobId, piece_size, State }
+import ./state { database, piece_size, State }
 import ./waiting
 
 const removal_interval = 1s

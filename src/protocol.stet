@@ -1,10 +1,9 @@
 // Parses a line into a command.
 import ./access { Role }
 import ./figure { Ability, Figure, Pixels }
-import ./job { max_reason_size, PictureSize, Priority, Reason }
+import ./job { JobId, max_reason_size, PictureSize, Priority, Reason }
 import ./notation
 import ./rejection { Rejection }
-import ./state { JobId }
 
 const job_id_size = 32
 const max_wait_seconds = 3_600

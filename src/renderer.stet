@@ -5,11 +5,11 @@ import server/listener
 import server/rules
 import server/saved_state
 import ./figure { Ability }
-import ./job { PictureSize }
+import ./job { JobId, PictureSize }
 import ./memory
 import ./protocol { RendererCommand }
 import ./rejection { Rejection }
-import ./state { database, JobId, State }
+import ./state { database, State }
 import ./waiting
 
 const clock_check_interval = 10s
