@@ -3,6 +3,8 @@ import server/store
 import ./figure { Figure }
 import ./rejection { Rejection }
 
+part job/saved
+
 // Later ids sort after earlier ones, and none is used twice.
 pub type JobId = Text
 
@@ -21,49 +23,61 @@ pub type Reason = Text where 1 <= it.size <= max_reason_size
 pub type Outcome = ready(PictureSize) | failed(Reason)
 pub type Stage = queued | rendering(lease_end: Moment) | finished(Outcome)
 
-// A request's place in line, where the older sorts first. It's two ids: the one that dates the job
-// that the request first joined, and one from when the request was made.
-pub type Age = (JobId, JobId)
-
-// The job's priority and age aren't stored, so they can't outlast the request that they came from.
-pub type Job {
-  pub readonly figure: Frozen<Figure>,  // Each lookup copies the job, and this can take 630 KB.
-  pub readonly requesters: Map<Member, Priority>,
-  pub readonly stage: Stage = :queued,
-  pub readonly attempt: Size = 0,  // How many times it has been handed to a renderer.
-
-  // A request that isn't here is as old as the job's id.
-  pub readonly ages: Frozen<Map<Member, Age>> = Frozen.of(Map()),
-} where requesters.size > 0
-
-pub Job is store.Row
-
-pub fn Job.new(figure: Figure, member: Member, priority: Priority) -> Job {
-  Job { figure: Frozen.of(figure), requesters: Map.of_pairs([(member, priority)]) }
+// A request's place in line, where the older sorts first. Ids serve as its dates.
+pub data Age {
+  since: JobId,  // dates the job that the request first joined or started
+  made: JobId,   // dates the request itself
 }
 
-// Returns a new job for a request that has already been waiting.
-pub fn Job.with_age(figure: Figure, member: Member, priority: Priority, age: Age) -> Job {
-  Job { ..Job(figure, member, priority), ages: Frozen.of(Map.of_pairs([(member, age)])) }
+pub Age is Ordered
+
+// Returns the age of the request that starts the job with this id.
+pub fn Age.starting(id: JobId) -> Age { Age { since: id, made: id } }
+
+// Returns the age of a request that joins a job of this age. It's behind those that are there.
+pub fn Age.joining(self, new_id: JobId) -> Age { Age { since: @since, made: new_id } }
+
+// One member's request for one job.
+pub data Request { priority: Priority, age: Age }
+
+// Returns the one request that's left when a resize brings two of a member's together.
+pub fn Request.merged_with(self, other: Request) -> Request {
+  Request { priority: max(@priority, other.priority), age: min(@age, other.age) }
+}
+
+// The job's priority and age aren't stored, so they can't outlast the request that they came from.
+// Each lookup copies the job, so its large parts are Frozen. A figure can take 630 KB.
+pub type Job {
+  pub readonly figure: Frozen<Figure>,
+  pub readonly requesters: Frozen<Map<Member, SavedRequest>>,
+  pub readonly stage: Stage = :queued,
+  pub readonly attempt: Size = 0,  // How many times it has been handed to a renderer.
+} where requesters.size > 0
+
+pub fn Job.new(figure: Figure, member: Member, request: Request) -> Job {
+  requesters = Map.of_pairs([(member, SavedRequest(request))])
+  Job { figure: Frozen.of(figure), requesters: Frozen.of(requesters) }
+}
+
+// Returns a member's request for this job, whose id is `id`.
+pub fn Job.request_of(self, id: JobId, member: Member) -> Request? {
+  @requesters.get(member)?.read(id)
 }
 
 pub fn Job.priority(self) -> Priority {
   // Nobody who's waiting asked for more, and somebody who's waiting asked for this much.
-  claim every _, asked in @requesters { asked <= result }
-  claim any _, asked in @requesters { asked == result }
+  claim every _, asked in @requesters { asked.priority <= result }
+  claim any _, asked in @requesters { asked.priority == result }
 
-  @requesters.values().max() else panic("a job has a requester")
+  @requesters.map((_, asked) => asked.priority).max() else panic("a job has a requester")
 }
-
-// Returns the age of a member's request for this job, whose id is `id`.
-pub fn Job.age_of(self, id: JobId, member: Member) -> Age { @ages.get(member) else (id, id) }
 
 pub fn Job.age(self, id: JobId) -> Age {
   // A job is as old as its oldest request.
-  claim every member, _ in @requesters { result <= @age_of(id, member) }
-  claim any member, _ in @requesters { result == @age_of(id, member) }
+  claim every _, asked in @requesters { result <= asked.read(id).age }
+  claim any _, asked in @requesters { result == asked.read(id).age }
 
-  @requesters.keys().map(member => @age_of(id, member)).min() else panic("a job has a requester")
+  @requesters.map((_, asked) => asked.read(id).age).min() else panic("a job has a requester")
 }
 
 // Returns about how many bytes of memory the job takes. That allows for any stage and the longest
@@ -75,22 +89,16 @@ pub fn Job.footprint(self) -> Size {
 // A request never joins a job that has failed, so asking again is the way to retry.
 pub fn Job.has_failed(self) -> Bool { @stage is :finished(:failed(_)) }
 
-// A member has one request for a job, so a second gives the first its priority, and its age if
-// that's older.
-pub fn Job.join(edit self, id: JobId, member: Member, priority: Priority, age: Age) {
-  if not @requesters.has(member) or age < @age_of(id, member) {
-    @ages.edit_value(it => { it[member] = age })
-  }
-
-  @requesters[member] = priority
+// A member has one request for a job, so this takes the place of any that they had.
+pub fn Job.join(edit self, member: Member, request: Request) {
+  @requesters.edit_value(it => { it[member] = SavedRequest(request) })
 }
 
 // Returns the job that the others still share, or none if there are no others.
 pub fn Job.without(self, member: Member) -> Job? {
-  var requesters = @requesters, ages = @ages
+  var requesters = @requesters.value
   requesters.swap_remove(member)
-  _ = ages.edit_value(it => it.swap_remove(member))
-  if requesters.is_empty() { none } else { Job { ..self, requesters, ages } }
+  if requesters.is_empty() { none } else { Job { ..self, requesters: Frozen.of(requesters) } }
 }
 
 // ## Rendering

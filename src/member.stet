@@ -185,7 +185,8 @@ fn listing(lines: [Text]) -> Text {
 }
 
 fn request_line(member: Member, id: JobId, job: Job) -> Text {
-  "{id} {stage_word(job.stage)} {job.requesters[member]} {job.priority()} {job.figure.settings_text()}"
+  priority = job.requesters[member].priority
+  "{id} {stage_word(job.stage)} {priority} {job.priority()} {job.figure.settings_text()}"
 }
 
 fn inbox_line(id: JobId, job: Job) -> Text {

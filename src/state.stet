@@ -3,7 +3,7 @@
 import server/saved_state
 import server/store
 import ./figure { Ability, Figure, Pixels }
-import ./job { Age, Job, JobId, Member, PictureSize, Priority, Reason }
+import ./job { Age, Job, JobId, Member, PictureSize, Priority, Reason, Request }
 import ./rejection { Rejection }
 
 part state/rules, state/terms

@@ -59,7 +59,8 @@ test "a request that joins a job is as old as the job, behind those that were th
   expect state.jobs_of("bob") == ["a", "b"]
 
   shared = state.job_of("bob", "a")
-  expect shared.age_of("a", "ann") == ("a", "a") and shared.age_of("a", "bob") == ("a", "d")
+  expect shared.request_of("a", "ann")?.age == Age { since: "a", made: "a" }
+  expect shared.request_of("a", "bob")?.age == Age { since: "a", made: "d" }
 
   // The job keeps its place when the member who started it leaves.
   state.withdraw("ann", "a")
@@ -210,8 +211,9 @@ test "the rules refuse changes that no command makes" {
   expect broken_by(state => state.jobs.remove("a")) == "a job that's shared is never removed"
   expect broken_by(state => state.pieces.remove(("a", 0)))
     == "a picture is kept until after its job has gone"
-  expect broken_by(state => state.jobs.put("a", Job(figure_named("a"), "ann", 1)))
-    == "a job's figure and result never change"
+
+  queued = Job(figure_named("a"), "ann", Request { priority: 1, age: Age.starting("a") })
+  expect broken_by(state => state.jobs.put("a", queued)) == "a job's figure and result never change"
 
   // A piece can't be added to a finished picture, or where there's no job.
   for key in [("a", 1), ("b", 0)] {
@@ -396,7 +398,7 @@ fn expect_same_view(state: State, model: Model, person: Person) {
   own = model.requests.filter(it => it.person == person)
   expect state.jobs_of(person.name).map(id => {
     job = state.job_of(person.name, id)
-    "{id} {job.requesters[person.name]} {job.priority()} {job.figure.width}"
+    "{id} {job.requesters[person.name].priority} {job.priority()} {job.figure.width}"
   })
     == own.map(
       it => "{id_of(it.job)} {it.priority} {model.urgency(it.job)} {model.jobs[it.job].width}"

@@ -36,8 +36,9 @@ fn State.oldest_first(self, member: Member, ids: [JobId]) -> List<JobId> {
   claim @is_oldest_first(member, result)
 
   places = ids.map(id => {
-    age = @jobs.read(id, job => job.age_of(id, member)) else panic("a job in an index exists")
-    (age, copy id)
+    some(some(request)) =
+      @jobs.read(id, job => job.request_of(id, member)) else panic("a request in an index exists")
+    (request.age, copy id)
   })
 
   prove every i in 0..ids.size {

@@ -18,9 +18,8 @@ pub fn State.request(
 
   // A repeat keeps its age. Any other request dates from the job that it joins or starts.
   claim if succeeds {
-    @age_of(member, result)
-      == ((old self).age_of(member, result)
-        else ((old self).jobs.row(result)?.age(result).0 else new_id, new_id))
+    @age_of(member, result) == ((old self).age_of(member, result)
+      else Age { since: (old self).jobs.row(result)?.age(result).since else new_id, made: new_id })
   }
 
   // Joining a job doesn't disturb its render, and a new job starts in the queue.
@@ -42,14 +41,14 @@ pub fn State.request(
 
   (id, shared) = @job_for(figure) else {
     @check_quota(member)
-    @add_job(new_id, Job(figure, member, priority))
+    @add_job(new_id, Job(figure, member, Request { priority, age: Age.starting(new_id) }))
     return new_id
   }
 
-  is_repeat = shared.requesters.has(member)
-  if not is_repeat { @check_quota(member) }
-  age = if is_repeat { shared.age_of(id, member) } else { (shared.age(id).0, new_id) }
-  _ = @jobs.update(id, job => job.join(id, member, priority, age))
+  repeated = shared.request_of(id, member)
+  if repeated is none { @check_quota(member) }
+  age = repeated?.age else shared.age(id).joining(new_id)
+  _ = @jobs.update(id, job => job.join(member, Request { priority, age }))
   id
 }
 
@@ -140,16 +139,16 @@ pub fn State.resize(
   if current.figure.width == width and current.figure.height == height { return id }
 
   figure = Figure { ..current.figure.value, width, height }
-  (priority, age) = (current.requesters[member], current.age_of(id, member))
+  moved = current.request_of(id, member) else panic("a member has a request for their own job")
   resized_id = match @job_for(figure) {
     some((shared_id, shared)) => {
-      higher = max(priority, shared.requesters.get(member) else priority)
-      _ = @jobs.update(shared_id, job => job.join(shared_id, member, higher, age))
+      merged = shared.request_of(shared_id, member)?.merged_with(moved) else moved
+      _ = @jobs.update(shared_id, job => job.join(member, merged))
       shared_id
     }
     none => {
       new_id = make_id()
-      @add_job(new_id, Job.with_age(figure, member, priority, age))
+      @add_job(new_id, Job(figure, member, moved))
       new_id
     }
   }

@@ -5,13 +5,13 @@ part of state
 // The priority that a member has asked for, or none if they aren't among the job's requesters.
 pub spec fn State.request_of(self, member: Member, id: JobId) -> Priority? {
   job = try @jobs.row(id)
-  job.requesters.get(member)
+  job.requesters.get(member)?.priority
 }
 
 // The age of a member's request, or none if they aren't among the job's requesters.
 spec fn State.age_of(self, member: Member, id: JobId) -> Age? {
   job = try @jobs.row(id)
-  if job.requesters.has(member) { job.age_of(id, member) } else { none }
+  job.request_of(id, member)?.age
 }
 
 // Whether this job will make that figure, or has made it.
