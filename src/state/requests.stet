@@ -39,17 +39,15 @@ pub fn State.request(
     if succeeds and (old self).offers(id, figure) { (old self).offers(result, figure) }
   }
 
-  (id, shared) = @job_for(figure) else {
-    @check_quota(member)
-    @add_job(new_id, Job(figure, member, Request { priority, age: Age.starting(new_id) }))
-    return new_id
+  found = @job_for(figure)
+  is_repeat = found is some((_, shared)) and shared.requesters.has(member)
+  if not is_repeat { @check_quota(member) }
+  age = match found {
+    some((id, job)) => job.request_of(id, member)?.age else job.age(id).joining(new_id)
+    none => Age.starting(new_id)
   }
 
-  repeated = shared.request_of(id, member)
-  if repeated is none { @check_quota(member) }
-  age = repeated?.age else shared.age(id).joining(new_id)
-  _ = @jobs.update(id, job => job.join(member, Request { priority, age }))
-  id
+  @join_or_start(found?.0, figure, member, Request { priority, age }, () => new_id)
 }
 
 // Moves a member's request to the job for the same figure at another size, and returns that job's
@@ -140,40 +138,17 @@ pub fn State.resize(
 
   figure = Figure { ..current.figure.value, width, height }
   moved = current.request_of(id, member) else panic("a member has a request for their own job")
-  resized_id = match @job_for(figure) {
-    some((shared_id, shared)) => {
-      merged = shared.request_of(shared_id, member)?.merged_with(moved) else moved
-      _ = @jobs.update(shared_id, job => job.join(member, merged))
-      shared_id
-    }
-    none => {
-      new_id = make_id()
-      @add_job(new_id, Job(figure, member, moved))
-      new_id
-    }
+  found = @job_for(figure)
+  request = if found is some((other_id, other))
+      and other.request_of(other_id, member) is some(own) {
+    moved.merged_with(own)
+  } else {
+    moved
   }
 
-  match current.without(member) {
-    some(job) => @jobs.put(id, job)
-    none => @jobs.remove(id)
-  }
-
+  resized_id = @join_or_start(found?.0, figure, member, request, make_id)
+  @leave(id, current, member)
   resized_id
-}
-
-fn State.add_job(edit self, id: JobId, take job: Job) {
-  if @leftovers.has(id) { panic("no id is used twice") }
-  @jobs.insert(id, job)
-}
-
-fn State.check_quota(self, member: Member) fails Rejection {
-  if @jobs.count_by(it => it.requester, member) >= max_requests_per_member { fail Rejection.quota }
-}
-
-// The digest only narrows the search. Whether two requests merge depends on the figures themselves.
-fn State.job_for(self, figure: Figure) -> (JobId, Job)? {
-  (id, job) = try @jobs.find(it => it.figure, figure.digest())
-  if job.figure.value == figure { (id, job) } else { none }
 }
 
 pub fn State.withdraw(edit self, member: Member, id: JobId) fails Rejection {
@@ -196,13 +171,7 @@ pub fn State.withdraw(edit self, member: Member, id: JobId) fails Rejection {
   // It doesn't read the picture, which may be damaged.
   claim never uses store.DiskReads
 
-  match @job_of(member, id).without(member) {
-    some(job) => @jobs.put(id, job)
-    none => {
-      if @is_ready(id) { @leftovers.put(id, Leftover { due: Moment.epoch() }) }
-      @jobs.remove(id)
-    }
-  }
+  @leave(id, @job_of(member, id), member)
 }
 
 pub fn State.confirm(edit self, member: Member, id: JobId) fails Rejection {
@@ -219,4 +188,47 @@ pub fn State.confirm(edit self, member: Member, id: JobId) fails Rejection {
 
   if @job_of(member, id).stage is not :finished(_) { fail Rejection.unfinished }
   @withdraw(member, id)
+}
+
+// ## Joining and leaving a job
+
+fn State.check_quota(self, member: Member) fails Rejection {
+  if @jobs.count_by(it => it.requester, member) >= max_requests_per_member { fail Rejection.quota }
+}
+
+// The digest only narrows the search. Whether two requests merge depends on the figures themselves.
+fn State.job_for(self, figure: Figure) -> (JobId, Job)? {
+  (id, job) = try @jobs.find(it => it.figure, figure.digest())
+  if job.figure.value == figure { (id, job) } else { none }
+}
+
+// Puts the request on the job that `job_for` found, or else on a new one. Returns that job's id.
+fn State.join_or_start(
+  edit self,
+  found_id: JobId?,
+  figure: Figure,
+  member: Member,
+  request: Request,
+  make_id: fn() -> JobId,
+) -> JobId {
+  if found_id is some(id) {
+    _ = @jobs.update(id, job => job.join(member, request))
+    return id
+  }
+
+  new_id = make_id()
+  if @leftovers.has(new_id) { panic("no id is used twice") }
+  @jobs.insert(new_id, Job(figure, member, request))
+  new_id
+}
+
+// The last requester to leave removes the job, and marks any picture to follow it.
+fn State.leave(edit self, id: JobId, job: Job, member: Member) {
+  match job.without(member) {
+    some(shared) => @jobs.put(id, shared)
+    none => {
+      if job.stage is :finished(:ready(_)) { @leftovers.put(id, Leftover { due: Moment.epoch() }) }
+      @jobs.remove(id)
+    }
+  }
 }
