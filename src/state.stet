@@ -63,8 +63,10 @@ fn add_requesters(edit index: store.Index<Member>, job: Job) {
 data Piece { bytes: List<u8> }
 
 // Marks a picture whose job has gone, while some of its pieces may remain. They're removed later,
-// since a fetch may still be reading them. Only earlier builds read `due`.
-data Leftover { due: Moment }
+// since a fetch may still be reading them.
+data Leftover {}
+
+Leftover is store.Row { removed = ["due"] }
 
 pub type State {
   jobs: store.Table<JobId, Job, store.InMemory, JobIndexes> = store.Table(),

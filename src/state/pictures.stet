@@ -35,10 +35,6 @@ pub fn State.deliver(edit self, id: JobId, bytes: [u8]) fails Rejection {
 
 // ## Reading
 
-fn State.is_ready(self, id: JobId) -> Bool {
-  @jobs.read(id, job => job.stage is :finished(:ready(_))) else false
-}
-
 pub fn State.picture_size(self, member: Member, id: JobId) -> PictureSize fails Rejection {
   claim succeeds == @can_fetch(member, id)
   claim if @request_of(member, id) is none { fails Rejection.missing }

@@ -227,7 +227,7 @@ fn State.leave(edit self, id: JobId, job: Job, member: Member) {
   match job.without(member) {
     some(shared) => @jobs.put(id, shared)
     none => {
-      if job.stage is :finished(:ready(_)) { @leftovers.put(id, Leftover { due: Moment.epoch() }) }
+      if job.stage is :finished(:ready(_)) { @leftovers.put(id, Leftover {}) }
       @jobs.remove(id)
     }
   }

@@ -46,3 +46,7 @@ pub State is saved_state.Stored {
     }
   }
 }
+
+fn State.is_ready(self, id: JobId) -> Bool {
+  @jobs.read(id, job => job.stage is :finished(:ready(_))) else false
+}
