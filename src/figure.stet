@@ -10,12 +10,6 @@ const max_name_size = 128
 const max_pixels = 32_768
 const max_ranges = 5_000
 
-// These were measured on the built server. test/restart_random_figures.py fails if they're far
-// too low.
-const span_bytes = 24
-const chain_bytes = 48
-const chain_name_bytes = 24
-
 // A name is safe for a renderer to use as a file's name or as a program's argument.
 pub type Name = Text where is_name(it)
 pub type Pixels = Int where 1 <= it <= max_pixels
@@ -158,18 +152,6 @@ fn parse_color(text: Str) -> Color? {
 }
 
 pub fn Figure.has_chains(self) -> Bool { not @chains.is_empty() }
-
-// Returns about how many bytes of memory the colors take once they've been read back from the disk.
-pub fn Figure.footprint(self) -> Size {
-  list_footprint(@coloring.spans.size, span_bytes)
-    + list_footprint(@chains.size, chain_bytes)
-    + @chains.sum(own => chain_name_bytes + list_footprint(own.coloring.spans.size, span_bytes))
-}
-
-// The store's reader doubles a list's room each time that it's full.
-fn list_footprint(count: Size, item_bytes: Size) -> Size {
-  if count == 0 { 0 } else { item_bytes << (count - 1).bit_width() }
-}
 
 // Returns everything but the colors.
 pub fn Figure.settings_text(self) -> Text { "{@structure} {@view} {@width}x{@height}" }

@@ -14,10 +14,6 @@ pub type Priority = Int where 0 <= it <= 9  // 9 is the most urgent.
 pub const max_picture_size = 32 << 20
 pub const max_reason_size = 1_000
 
-// The memory for a job without its colors and for a request, each with its keys in the indexes.
-const job_bytes = 4 << 10
-const request_bytes = 1 << 10
-
 pub type PictureSize = Int where 1 <= it <= max_picture_size
 pub type Reason = Text where 1 <= it.size <= max_reason_size
 pub type Outcome = ready(PictureSize) | failed(Reason)
@@ -78,12 +74,6 @@ pub fn Job.age(self, id: JobId) -> Age {
   claim any _, asked in @requesters { result == asked.read(id).age }
 
   @requesters.map((_, asked) => asked.read(id).age).min() else panic("a job has a requester")
-}
-
-// Returns about how many bytes of memory the job takes. That allows for any stage and the longest
-// reason, so a job that has been accepted always has room to finish.
-pub fn Job.footprint(self) -> Size {
-  job_bytes + @requesters.size * request_bytes + @figure.footprint()
 }
 
 // A request never joins a job that has failed, so asking again is the way to retry.

@@ -4,41 +4,49 @@ import runtime
 import system
 import tasks
 import server/slots
+import ./footprint
 import ./job { PictureSize }
 import ./state { database }
 
 const max_picture_wait = 1s
 const max_figure_wait = 10s
 
-// What it takes to parse and save the most detailed figure.
-const figure_bytes = 4 << 20
+// The fractions of the limit that may be used.
+table Share       | parts: Size | out_of: Size {
+  // All that the jobs' footprints may add up to. The rest is for pictures and connections.
+  jobs            | 1           | 2
 
-// The most that the jobs' footprints may add up to. The rest is for pictures and connections.
-pub fn job_budget() -> Int { limit() / 2 }
+  // The large requests that are being parsed and saved.
+  unsaved_figures | 1           | 16
 
-// The store needs more than the jobs' footprints while it rewrites their file.
-fn room_for_pictures() -> Int { ceiling() - database.state().footprint() / 4 * 5 }
+  // No large work is begun past seven tenths. That leaves a margin below three quarters, where the
+  // runtime starts to stop large tasks.
+  ceiling         | 7           | 10
+}
 
-// The runtime stops large tasks once three quarters of the limit is in use.
-fn ceiling() -> Int { limit() / 10 * 7 }
+fn Share.bytes(self) -> Size {
+  limit = runtime.read(:memory_limit) else system.no_limit
+  limit / @out_of * @parts
+}
 
-fn limit() -> Int { runtime.read(:memory_limit) else system.no_limit }
+pub fn job_budget() -> Int { Share.jobs.bytes() }
 
 // Runs `receive` when there's room to read and save a picture of this size, beside the jobs and the
 // other pictures that are arriving. Returns false, without running it, if there isn't.
 pub fn with_room_for_picture<E>(size: PictureSize, receive: fn() fails E) -> Bool fails E {
-  needed = size * 13 / 2  // The store makes several copies as it saves. This was measured.
-  room = Size.of(room_for_pictures()) else return false
+  needed = footprint.of_unsaved_picture(size)
+  taken = footprint.of_jobs_at_peak(database.state().footprint())
+  room = Size.of(Share.ceiling.bytes() - taken) else return false
   needed <= room
     and slots.run_when_free_by_size("pictures", needed, room, max_picture_wait, receive) is not none
 }
 
-// Runs `request` when there's room for another figure that hasn't been saved yet. Those share a
-// sixteenth of the limit. Returns false, without running it, if there isn't.
+// Runs `request` when there's room for another figure that hasn't been saved yet. Returns false,
+// without running it, if there isn't.
 pub fn with_room_for_figure<E>(request: fn() fails E) -> Bool fails E {
   // Those that wait hold their lines, and a crowd of them mustn't take what other commands need.
-  if runtime.read(:memory) is some(in_use) and in_use > ceiling() { return false }
+  if runtime.read(:memory) is some(in_use) and in_use > Share.ceiling.bytes() { return false }
 
-  slots.run_when_free_by_size("figures", figure_bytes, limit() / 16, max_figure_wait, request)
-    is not none
+  (needed, room) = (footprint.of_unsaved_figure, Share.unsaved_figures.bytes())
+  slots.run_when_free_by_size("figures", needed, room, max_figure_wait, request) is not none
 }

@@ -3,6 +3,7 @@
 import server/saved_state
 import server/store
 import ./figure { Ability, Figure, Pixels }
+import ./footprint
 import ./job { Age, Job, JobId, Member, PictureSize, Priority, Reason, Request }
 import ./rejection { Rejection }
 
@@ -36,7 +37,7 @@ JobIndexes is store.Indexes<JobId, Job> {
     }
 
     if not job.has_failed() { @figure.add_unique(job.figure.digest()) }
-    @footprint.add_amount(0, job.footprint())
+    @footprint.add_amount(0, footprint.of_job(job))
     add_requesters(edit @requester, job)
     match job.stage {
       :queued => {
