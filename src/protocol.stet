@@ -7,6 +7,7 @@ import ./rejection { Rejection }
 
 const job_id_size = 32
 const max_wait_seconds = 3_600
+const max_small_request_size = 1_024
 
 pub type MemberCommand =
   | request(Priority, Figure)
@@ -33,7 +34,11 @@ pub fn parse_sign_in(line: [u8]) -> (Role, Text) fails Rejection {
   }
 }
 
-pub fn is_request(line: [u8]) -> Bool { line.words().first() == "REQUEST" }
+// Tells, without parsing the line, whether it may ask for a figure that takes much memory. With
+// chains, even a short line can.
+pub fn may_be_large_request(line: [u8]) -> Bool {
+  (line.size > max_small_request_size or line.has(':')) and line.words().first() == "REQUEST"
+}
 
 pub fn parse_member_command(line: [u8]) -> MemberCommand fails Rejection {
   // A request has the priority and the figure that its line spells.

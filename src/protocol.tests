@@ -47,6 +47,13 @@ test "a renderer says in each TAKE whether it draws chains" {
   expect parse_renderer_command("TAKE CHAINS 30") == :take_job(:chains, 30s)
 }
 
+test "a request may be large if it has a chain or a long line, and no other command may" {
+  expect not may_be_large_request("REQUEST 5 m v 8x6 1=#f00".pad_end(1_024))
+  expect may_be_large_request("REQUEST 5 m v 8x6 1=#f00".pad_end(1_025))
+  expect may_be_large_request(" REQUEST\t5 m v 8x6 A:1=#f00")
+  expect not may_be_large_request("SHOW a:b".pad_end(1_025))
+}
+
 test "a line that isn't UTF-8 is refused" {
   expect parse_sign_in(concat(["MEMBER ", [0xff]])) fails :denied
   expect parse_member_command(concat(["LIST ", [0xff]])) fails :unknown

@@ -1,9 +1,12 @@
-// Why a command was refused. The client gets "ERR" and the case's name, and nothing has changed.
+// Why a command was refused. The client gets "ERR" and the case's name. Nothing has changed, unless
+// it's `unsure`.
 pub type Rejection =
   | denied      // The first line isn't MEMBER or RENDERER with a known token.
   | busy        // The server can't do it now, but may be able to later.
+  | unsure      // The disk failed, and the change may have been saved.
+  | long        // The line is too long.
   | unknown     // There's no such command for this kind of caller.
-  | arguments   // It has too few or too many arguments.
+  | arguments   // It has too few or too many arguments, or its attempt isn't a number.
   | priority    // The priority isn't from 0 to 9.
   | structure   // The structure's name isn't allowed.
   | view        // The view's name isn't allowed.

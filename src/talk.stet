@@ -14,7 +14,7 @@ import ./renderer
 
 const max_sign_in_size = 1_024
 const max_line_size = 128 << 10
-const max_quick_line_size = 1_024
+const max_line_size_to_parse_in_place = 1_024
 const idle_timeout_once_signed_in = 1h
 
 pub const options: listener.Options = listener.Options {
@@ -62,7 +62,7 @@ fn serve_member(edit connection: listener.Connection, name: Member) {
     line = next_line(edit connection)
     in_turn(line, () => {
       command = parse_member_line(line)
-      reporting_failures(edit connection, client => member.respond(edit client, name, command))
+      rejecting_on_failure(() => member.respond(edit connection, name, command))
     }) catch Rejection(reason) {
       refuse(edit connection, reason)
 
@@ -72,11 +72,9 @@ fn serve_member(edit connection: listener.Connection, name: Member) {
   }
 }
 
-// A request holds its figure until it has been saved, so one that may be large waits for room. With
-// chains, even a short line can make a large figure.
+// A request holds its figure until it has been saved, so one that may be large waits for room.
 fn in_turn<E>(line: [u8], run: fn() fails E | Rejection) fails E | Rejection {
-  may_be_large = line.size > max_quick_line_size or line.has(':')
-  if not (may_be_large and protocol.is_request(line)) { return run() }
+  if not protocol.may_be_large_request(line) { return run() }
   if not memory.with_room_for_figure(run) { fail Rejection.busy }
 }
 
@@ -85,7 +83,7 @@ fn in_turn<E>(line: [u8], run: fn() fails E | Rejection) fails E | Rejection {
 fn parse_member_line(line: [u8]) -> protocol.MemberCommand {
   claim if succeeds { protocol.parse_member_command(line) returned result }
 
-  if line.size <= max_quick_line_size { return protocol.parse_member_command(line) }
+  if line.size <= max_line_size_to_parse_in_place { return protocol.parse_member_command(line) }
 
   // The lines that are waiting can leave too little memory even for one.
   tasks.isolated(() => {
@@ -107,7 +105,11 @@ fn serve_renderer(edit connection: listener.Connection, lease: Duration) {
       return refuse(edit connection, reason)
     }
 
-    reporting_failures(edit connection, client => renderer.respond(edit client, command, lease))
+    rejecting_on_failure(() => {
+      renderer.respond(edit connection, command, lease)
+    }) catch Rejection(reason) {
+      refuse(edit connection, reason)
+    }
   }
 }
 
@@ -116,34 +118,37 @@ fn next_line(edit connection: listener.Connection) -> List<u8> {
   connection.read_line(max_line_size)
 }
 
-fn refuse(edit connection: listener.Connection, reason: Rejection) {
-  connection.send("ERR {reason.name}\n")
-}
-
-fn reporting_failures(
-  edit connection: listener.Connection,
-  respond: fn(
-    edit listener.Connection,
-  ) fails Rejection | error.Error | tasks.StopReport | listener.EndReason,
-) {
-  respond(edit connection) catch e {
+// Runs a command, and turns a failure of the store or a want of memory into a Rejection.
+fn rejecting_on_failure(
+  respond: fn() fails Rejection | error.Error | tasks.StopReport | listener.EndReason,
+) fails Rejection | listener.EndReason {
+  respond() catch e {
     match e {
-      Rejection(reason) => refuse(edit connection, reason)
       error.Error(failure) => {
         Log.line("the store failed: {failure}")
-        connection.send(if failure.had_no_effect() { "ERR busy\n" } else { "ERR unsure\n" })
+        fail if failure.had_no_effect() { Rejection.busy } else { Rejection.unsure }
       }
-      tasks.StopReport(stop) =>
-        connection.send(if stop.had_side_effect { "ERR unsure\n" } else { "ERR busy\n" })
+      tasks.StopReport(stop) => fail if stop.had_side_effect {
+        Rejection.unsure
+      } else {
+        Rejection.busy
+      }
+      Rejection(reason) => fail reason
       listener.EndReason(reason) => fail reason
     }
   }
 }
 
+fn refuse(edit connection: listener.Connection, reason: Rejection) {
+  connection.send(refusal_line(reason))
+}
+
+fn refusal_line(reason: Rejection) -> Text { "ERR {reason.name}\n" }
+
 pub fn send_goodbye(socket: net.Conn, reason: listener.EndReason) {
   match reason {
-    :full => _ = Net.write(socket, "ERR busy\n")
-    :too_long => _ = Net.write(socket, "ERR long\n")
+    :full => _ = Net.write(socket, refusal_line(:busy))
+    :too_long => _ = Net.write(socket, refusal_line(:long))
     :draining | :idle | :stopped(_) | :closed | :aborted => {}
   }
 }
