@@ -1,12 +1,11 @@
 // Carries out a member's commands, and words their replies.
 import tasks
 import server/listener
-import server/rules
 import server/saved_state
 import server/store
+import ./changes { change_even_if_full, change_within_budget }
 import ./fetches { Fetches }
 import ./job { Job, JobId, Member, Stage }
-import ./memory
 import ./protocol { MemberCommand }
 import ./state { database, piece_size, State }
 import ./waiting
@@ -39,35 +38,22 @@ pub fn respond(edit connection: listener.Connection, member: Member, command: Me
 
   reply: Text = match command {
     :request(priority, figure) => {
-      budget = memory.job_budget()
-      id = database.change(rules.no_caller(), (state, tx) => {
-        state.within_budget(budget, it => it.request(member, priority, figure, tx.new_id()))
-      })
-
+      id = change_within_budget((state, tx) => state.request(member, priority, figure, tx.new_id()))
       "OK {id}"
     }
     :resize(id, width, height) => {
-      budget = memory.job_budget()
-      resized_id = database.change(rules.no_caller(), (state, tx) => {
-        state.within_budget(budget, it => it.resize(member, id, width, height, () => tx.new_id()))
+      resized_id = change_within_budget((state, tx) => {
+        state.resize(member, id, width, height, () => tx.new_id())
       })
 
       "OK {resized_id}"
     }
     :cancel(id) => {
-      database.change(rules.no_caller(), (state, tx) => {
-        tx.allow_when_full()
-        state.withdraw(member, id)
-      })
-
+      change_even_if_full((state, _) => state.withdraw(member, id))
       "OK"
     }
     :confirm(id) => {
-      database.change(rules.no_caller(), (state, tx) => {
-        tx.allow_when_full()
-        state.confirm(member, id)
-      })
-
+      change_even_if_full((state, _) => state.confirm(member, id))
       "OK"
     }
     :list => list_reply(database.state(), member)
@@ -105,10 +91,7 @@ fn remove_unless_held(id: JobId) {
 
   if Fetches.is_held(id) { return }
   while database.state().is_leftover(id) {
-    database.change(rules.no_caller(), (state, tx) => {
-      tx.allow_when_full()
-      state.remove_some_pieces(id)
-    })
+    change_even_if_full((state, _) => state.remove_some_pieces(id))
   }
 }
 

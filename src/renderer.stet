@@ -2,8 +2,8 @@
 import tasks
 import server/jobs
 import server/listener
-import server/rules
 import server/saved_state
+import ./changes { change, change_even_if_full }
 import ./figure { Ability }
 import ./job { JobId, PictureSize }
 import ./memory
@@ -36,11 +36,7 @@ pub fn respond(edit connection: listener.Connection, command: RendererCommand, l
   reply: Text = match command {
     :take_job(ability, wait) => wait_for_job(edit connection, ability, wait, lease) else "NONE"
     :renew(id, attempt) => {
-      database.change(rules.no_caller(), (state, tx) => {
-        tx.allow_when_full()
-        state.renew(id, attempt, tx.now + lease)
-      })
-
+      change_even_if_full((state, tx) => state.renew(id, attempt, tx.now + lease))
       "OK {lease.seconds()}"
     }
     :deliver(id, size) => {
@@ -48,11 +44,7 @@ pub fn respond(edit connection: listener.Connection, command: RendererCommand, l
       "OK"
     }
     :give_up(id, attempt, reason) => {
-      database.change(rules.no_caller(), (state, tx) => {
-        tx.allow_when_full()
-        state.give_up(id, attempt, reason)
-      })
-
+      change_even_if_full((state, _) => state.give_up(id, attempt, reason))
       "OK"
     }
   }
@@ -66,9 +58,7 @@ fn receive_picture(edit connection: listener.Connection, id: JobId, size: Pictur
     picture = connection.read_exact(size)
 
     // The store's own work can still leave too little room. That mustn't end the connection.
-    tasks.isolated(
-      () => database.change(rules.no_caller(), (state, _) => state.deliver(id, picture))
-    )
+    tasks.isolated(() => change((state, _) => state.deliver(id, picture)))
   })
 
   if had_room { return }
@@ -103,8 +93,7 @@ fn wait_for_job(
 }
 
 fn take_job(ability: Ability, lease: Duration) -> Text? {
-  (id, job) =
-    try database.change(rules.no_caller(), (state, tx) => state.start_next(ability, tx.now + lease))
+  (id, job) = try change((state, tx) => state.start_next(ability, tx.now + lease))
   "OK {id} {job.attempt} {lease.seconds()} {job.figure.text()}"
 }
 
@@ -126,10 +115,7 @@ pub fn requeue_abandoned_jobs() {
 pub fn shorten_overlong_leases(lease: Duration) {
   while tasks.sleep(clock_check_interval) is :woke {
     for id in database.state().leases_past(Clock.now() + lease) {
-      database.change(rules.no_caller(), (state, tx) => {
-        tx.allow_when_full()
-        state.shorten_lease(id, tx.now + lease)
-      }) catch failure {
+      change_even_if_full((state, tx) => state.shorten_lease(id, tx.now + lease)) catch failure {
         Log.line("the store failed: {failure}")
       }
     }

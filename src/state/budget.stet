@@ -5,11 +5,11 @@ pub fn State.footprint(self) -> Size { @jobs.sum_by(it => it.footprint, 0) }
 
 // Makes an edit that may need more memory, and refuses it if that takes the jobs over their budget.
 // They may be over it already, if the limit has been lowered.
-pub fn State.within_budget(
+pub fn State.within_budget<E>(
   edit self,
   budget: Int,
-  make_edit: fn(edit State) -> JobId fails Rejection,
-) -> JobId fails Rejection {
+  make_edit: fn(edit State) -> JobId fails E,
+) -> JobId fails E | Rejection {
   allowed = max(budget, @footprint())
   id = make_edit(edit self)
   if @footprint() > allowed { fail Rejection.busy }
