@@ -10,9 +10,8 @@ import server/listener
 import server/saved_state
 import server/saved_state_disk
 import ./access { Roster }
+import ./background
 import ./fetches { Fetches, Holds }
-import ./member
-import ./renderer
 import ./state { database }
 import ./talk
 
@@ -32,13 +31,7 @@ fn serve(address: net.Address, roster: Roster, lease: Duration) {
     port => Console.line("listening on {address.line_with_port(port)}"),
     connection => talk.handle_connection(edit connection, roster, lease),
     talk.send_goodbye,
-    background: () => {
-      _ = tasks.all(
-        renderer.requeue_abandoned_jobs,
-        () => renderer.shorten_overlong_leases(lease),
-        member.remove_leftover_pictures,
-      )
-    },
+    background: () => background.run(lease),
   )
   if not has_listened { tasks.quit(1) }
 }

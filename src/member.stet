@@ -1,5 +1,4 @@
 // Carries out a member's commands, and words their replies.
-import tasks
 import server/listener
 import server/saved_state
 import server/store
@@ -9,8 +8,6 @@ import ./job { Job, JobId, Member, Stage }
 import ./protocol { MemberCommand }
 import ./state { database, piece_size, State }
 import ./waiting
-
-const removal_interval = 1s
 
 pub fn respond(edit connection: listener.Connection, member: Member, command: MemberCommand) {
   // Each change is the one that was asked for, and is made for this member.
@@ -66,33 +63,6 @@ pub fn respond(edit connection: listener.Connection, member: Member, command: Me
   }
 
   connection.send("{reply}\n")
-}
-
-// Runs until the server stops, and removes the pictures that everyone has left. One that's still
-// being fetched, or can't be removed just now, waits for a later round.
-pub fn remove_leftover_pictures() {
-  while tasks.sleep(removal_interval) is :woke {
-    tasks.isolated(() => {
-      news = database.watch(state => not state.leftover_ids().is_empty())
-      _ = news.key.wait_until(forever, () => news.is_due())
-      ids = database.state().leftover_ids()
-      for id in ids {
-        remove_unless_held(id) catch failure { Log.line("the store failed: {failure}") }
-      }
-    }) catch failure {
-      Log.line("couldn't remove pictures: {failure}")
-    }
-  }
-}
-
-// The job's removal has been saved, so no fetch of its picture can begin after this check.
-fn remove_unless_held(id: JobId) {
-  claim before State.remove_some_pieces(_, removed) { Fetches.is_held(removed) returned false }
-
-  if Fetches.is_held(id) { return }
-  while database.state().is_leftover(id) {
-    change_even_if_full((state, _) => state.remove_some_pieces(id))
-  }
 }
 
 fn wait_for_result(edit connection: listener.Connection, member: Member, wait: Duration) {

@@ -1,6 +1,5 @@
 // Carries out a renderer's commands, and words their replies.
 import tasks
-import server/jobs
 import server/listener
 import server/saved_state
 import ./changes { change, change_even_if_full }
@@ -11,8 +10,6 @@ import ./protocol { RendererCommand }
 import ./rejection { Rejection }
 import ./state { database, State }
 import ./waiting
-
-const clock_check_interval = 10s
 
 pub fn respond(edit connection: listener.Connection, command: RendererCommand, lease: Duration) {
   claim before State.start_next(_, ability, _) { command is :take_job(said, _) and ability == said }
@@ -95,29 +92,4 @@ fn wait_for_job(
 fn take_job(ability: Ability, lease: Duration) -> Text? {
   (id, job) = try change((state, tx) => state.start_next(ability, tx.now + lease))
   "OK {id} {job.attempt} {lease.seconds()} {job.figure.text()}"
-}
-
-// Runs until the server stops. A lease isn't tied to a connection, so a renderer may hang up while
-// it works.
-pub fn requeue_abandoned_jobs() {
-  jobs.when_due(
-    database,
-    state => state.lease_ends(),
-    (state, tx, id) => {
-      tx.allow_when_full()
-      state.requeue(id)
-    },
-  )
-}
-
-// Runs until the server stops. A lease is saved as a date, so if the clock were set back, a dead
-// renderer would otherwise keep its job for that much longer.
-pub fn shorten_overlong_leases(lease: Duration) {
-  while tasks.sleep(clock_check_interval) is :woke {
-    for id in database.state().leases_past(Clock.now() + lease) {
-      change_even_if_full((state, tx) => state.shorten_lease(id, tx.now + lease)) catch failure {
-        Log.line("the store failed: {failure}")
-      }
-    }
-  }
 }
