@@ -64,7 +64,8 @@ fn remove_unless_held(id: JobId) {
   claim before State.remove_some_pieces(_, removed) { Fetches.is_held(removed) returned false }
 
   if Fetches.is_held(id) { return }
-  while database.state().is_leftover(id) {
-    change_even_if_full((state, _) => state.remove_some_pieces(id))
+  loop {
+    may_have_more = change_even_if_full((state, _) => state.remove_some_pieces(id))
+    if not may_have_more { return }
   }
 }

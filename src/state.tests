@@ -13,7 +13,7 @@ fn State.picture(self, member: Member, id: JobId) -> List<u8> {
 }
 
 fn State.remove_leftovers(edit self) {
-  while @leftover_ids().first() is some(id) { @remove_some_pieces(id) }
+  while @leftover_ids().first() is some(id) { _ = @remove_some_pieces(id) }
 }
 
 test "a shared job has the highest priority of those who are still waiting" {
@@ -152,9 +152,10 @@ test "a large picture is removed a few pieces at a time, and no other is touched
   state.confirm("ann", "a")
   for step in 0..=piece_count / 16 {
     expect state.pieces.size() == 1 + piece_count - 16 * step and state.leftovers.has("a")
-    state.remove_some_pieces("a")
+    expect state.remove_some_pieces("a") == (step < piece_count / 16)
   }
 
+  expect not state.remove_some_pieces("ab")
   expect state.pieces.size() == 1 and state.leftovers.size() == 0
   expect state.picture("ann", "ab") == "another"
 }

@@ -66,18 +66,25 @@ pub fn State.piece(self, id: JobId, number: Size) -> List<u8> {
 
 // ## Removing
 
-// Removes the next few pieces of a picture whose job has gone. A change holds all the rows that it
-// removes, so removing a large picture at once would fail when memory is full.
-pub fn State.remove_some_pieces(edit self, id: JobId) {
-  require @leftovers.has(id), not @jobs.has(id)
+// Removes the next few pieces of a picture if it's marked, and returns whether it still is. A
+// change holds all the rows that it removes, so removing a large picture at once would fail when
+// memory is full.
+pub fn State.remove_some_pieces(edit self, id: JobId) -> Bool {
+  claim result == (@leftovers.row(id) is not none)
+  claim @has_same_jobs_except(old self, id)
+  claim if (old self).leftovers.row(id) is not none {
+    @is_gone_or_marked(id) and @jobs.row(id) is none
+  } else {
+    identical(self, old self)
+  }
 
-  claim @is_gone_or_marked(id)
-  claim @has_same_jobs_except(old self, id) and @jobs.row(id) is none
+  if not @leftovers.has(id) { return false }
+  if @jobs.has(id) { panic("a marked picture's job has gone") }
 
   removed = @pieces.remove_range(:under(id), limit: pieces_per_removal)
-  if removed.size < pieces_per_removal { @leftovers.remove(id) }
+  may_have_more = removed.size == pieces_per_removal
+  if not may_have_more { @leftovers.remove(id) }
+  may_have_more
 }
 
 pub fn State.leftover_ids(self) -> List<JobId> { @leftovers.all().keys() }
-
-pub fn State.is_leftover(self, id: JobId) -> Bool { @leftovers.has(id) }
