@@ -102,27 +102,29 @@ pub fn parse_renderer_command(line: [u8]) -> RendererCommand fails Rejection {
     every char in reason.char_list() { not char.is_unsafe_to_print() }
   }
 
-  // Only a reason may hold bytes that aren't UTF-8.
-  parts = line.words().list()
-  if parts is [word, id, attempt, ..] and word == "FAIL" {
-    (id_text, attempt_text) = (as_text(id), as_text(attempt))
-    return :give_up(parse_id(id_text), parse_attempt(attempt_text), clean_reason(parts[3..]))
-  }
+  words = line.words().list()
+  match words {
+    ["FAIL", id, attempt, ..] => parse_failure(as_text(id), as_text(attempt), words[3..])
 
-  match as_text(line).words().list() {
+    // Only a reason may hold bytes that aren't UTF-8.
+    _ if line.utf8() is none => fail Rejection.unknown
     ["TAKE", "CHAINS"] => :take_job(:chains, 0s)
     ["TAKE", "CHAINS", seconds] => :take_job(:chains, parse_wait(seconds))
     ["TAKE"] => :take_job(:plain, 0s)
     ["TAKE", seconds] => :take_job(:plain, parse_wait(seconds))
-    ["RENEW", id, attempt] => :renew(parse_id(id), parse_attempt(attempt))
+    ["RENEW", id, attempt] => :renew(parse_id(as_text(id)), parse_attempt(attempt))
     ["DELIVER", id, size] =>
-      :deliver(parse_id(id), parse_picture_size(size) else fail Rejection.size)
+      :deliver(parse_id(as_text(id)), parse_picture_size(size) else fail Rejection.size)
     ["TAKE" | "RENEW" | "DELIVER" | "FAIL", ..] => fail Rejection.arguments
     else => fail Rejection.unknown
   }
 }
 
-fn parse_picture_size(word: Str) -> PictureSize? { PictureSize.of(try word.parse_digits(10)) }
+fn parse_failure(id: Str, attempt: Str, reason: [[u8]]) -> RendererCommand fails Rejection {
+  :give_up(parse_id(id), parse_attempt(attempt), clean_reason(reason))
+}
+
+fn parse_picture_size(word: [u8]) -> PictureSize? { PictureSize.of(try word.parse_digits(10)) }
 
 fn as_text(bytes: [u8]) -> Str fails Rejection { bytes.utf8() else fail Rejection.unknown }
 
@@ -146,13 +148,13 @@ fn clean_reason(words: [[u8]]) -> Reason {
   text.first_bytes(max_reason_size)
 }
 
-fn parse_wait(word: Str) -> Duration fails Rejection {
+fn parse_wait(word: [u8]) -> Duration fails Rejection {
   seconds = word.to_int() else fail Rejection.seconds
   if not (0 <= seconds <= max_wait_seconds) { fail Rejection.seconds }
   Duration.from_seconds(seconds)
 }
 
-fn parse_attempt(word: Str) -> Int fails Rejection { word.to_int() else fail Rejection.arguments }
+fn parse_attempt(word: [u8]) -> Int fails Rejection { word.to_int() else fail Rejection.arguments }
 
 fn parse_priority(word: Str) -> Priority? { Priority.of(try word.parse_digits(10)) }
 
