@@ -82,7 +82,7 @@ pub fn State.remove_some_pieces(edit self, id: JobId) -> Bool {
   if @jobs.has(id) { panic("a marked picture's job has gone") }
 
   removed = @pieces.remove_range(:under(id), limit: pieces_per_removal)
-  may_have_more = removed.size == pieces_per_removal
+  may_have_more = removed.size >= pieces_per_removal
   if not may_have_more { @leftovers.remove(id) }
   may_have_more
 }
