@@ -42,54 +42,36 @@ pub fn Request.merged_with(self, other: Request) -> Request {
 }
 
 // The job's priority and age aren't stored, so they can't outlast the request that they came from.
-// Each lookup copies the job, so its large parts are Frozen. A figure can take 630 KB.
 pub type Job {
-  pub readonly figure: Frozen<Figure>,
-  pub readonly requesters: Frozen<Map<Member, SavedRequest>>,
+  pub readonly figure: Frozen<Figure>,  // Each lookup copies the job, and this can take 630 KB.
   pub readonly stage: Stage = :queued,
   pub readonly attempt: Size = 0,  // How many times it has been handed to a renderer.
+
+  // These two hold the requests, which job/saved.stet reads and writes.
+  pub readonly requesters: Map<Member, Priority>,
+  ages: Frozen<Map<Member, SavedAge>> = Frozen.of(Map()),
 } where requesters.size > 0
 
-pub fn Job.new(figure: Figure, member: Member, request: Request) -> Job {
-  requesters = Map.of_pairs([(member, SavedRequest(request))])
-  Job { figure: Frozen.of(figure), requesters: Frozen.of(requesters) }
-}
-
-// Returns a member's request for this job, whose id is `id`.
-pub fn Job.request_of(self, id: JobId, member: Member) -> Request? {
-  @requesters.get(member)?.read(id)
-}
+pub Job is store.Row
 
 pub fn Job.priority(self) -> Priority {
   // Nobody who's waiting asked for more, and somebody who's waiting asked for this much.
-  claim every _, asked in @requesters { asked.priority <= result }
-  claim any _, asked in @requesters { asked.priority == result }
+  claim every _, asked in @requesters { asked <= result }
+  claim any _, asked in @requesters { asked == result }
 
-  @requesters.map((_, asked) => asked.priority).max() else panic("a job has a requester")
+  @requesters.values().max() else panic("a job has a requester")
 }
 
 pub fn Job.age(self, id: JobId) -> Age {
   // A job is as old as its oldest request.
-  claim every _, asked in @requesters { result <= asked.read(id).age }
-  claim any _, asked in @requesters { result == asked.read(id).age }
+  claim every member, _ in @requesters { result <= @age_of(id, member) }
+  claim any member, _ in @requesters { result == @age_of(id, member) }
 
-  @requesters.map((_, asked) => asked.read(id).age).min() else panic("a job has a requester")
+  @requesters.keys().map(member => @age_of(id, member)).min() else panic("a job has a requester")
 }
 
 // A request never joins a job that has failed, so asking again is the way to retry.
 pub fn Job.has_failed(self) -> Bool { @stage is :finished(:failed(_)) }
-
-// A member has one request for a job, so this takes the place of any that they had.
-pub fn Job.join(edit self, member: Member, request: Request) {
-  @requesters.edit_value(it => { it[member] = SavedRequest(request) })
-}
-
-// Returns the job that the others still share, or none if there are no others.
-pub fn Job.without(self, member: Member) -> Job? {
-  var requesters = @requesters.value
-  requesters.swap_remove(member)
-  if requesters.is_empty() { none } else { Job { ..self, requesters: Frozen.of(requesters) } }
-}
 
 // ## Rendering
 

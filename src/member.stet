@@ -138,7 +138,7 @@ fn listing(lines: [Text]) -> Text {
 }
 
 fn request_line(member: Member, id: JobId, job: Job) -> Text {
-  priority = job.requesters[member].priority
+  priority = job.priority_of(member) else panic("a member has a request for their own job")
   "{id} {stage_word(job.stage)} {priority} {job.priority()} {job.figure.settings_text()}"
 }
 

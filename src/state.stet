@@ -65,9 +65,10 @@ data Piece { bytes: List<u8> }
 
 // Marks a picture whose job has gone, while some of its pieces may remain. They're removed later,
 // since a fetch may still be reading them.
-data Leftover {}
-
-Leftover is store.Row { removed = ["due"] }
+//
+// Only the mark counts. `due` stays because dropping it would change a saved type, and
+// job/saved.stet says what that costs.
+data Leftover { due: Moment = Moment.epoch() }
 
 pub type State {
   jobs: store.Table<JobId, Job, store.InMemory, JobIndexes> = store.Table(),

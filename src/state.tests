@@ -399,7 +399,7 @@ fn expect_same_view(state: State, model: Model, person: Person) {
   own = model.requests.filter(it => it.person == person)
   expect state.jobs_of(person.name).map(id => {
     job = state.job_of(person.name, id)
-    "{id} {job.requesters[person.name].priority} {job.priority()} {job.figure.width}"
+    "{id} {job.requesters[person.name]} {job.priority()} {job.figure.width}"
   })
     == own.map(
       it => "{id_of(it.job)} {it.priority} {model.urgency(it.job)} {model.jobs[it.job].width}"

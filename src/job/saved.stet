@@ -1,44 +1,46 @@
-// How a job is saved, and all that's here for the sake of data that earlier builds wrote.
+// Turns a Request into the shape that's saved, and back. Other modules' code only uses `requesters`
+// to see who has one.
+//
+// A request's priority is saved in `requesters`, and its age in `ages`, which was added later. They
+// stay apart because after any change to a saved type, the server can't start on a full disk until
+// it has written to it, and earlier builds refuse the data.
 part of job
 
-// Version 1 saved no age for a request that was as old as its job's id. An upgrade isn't told the
-// id, so those ages stay missing, and `read` fills them in. Every later request has its own.
-pub type SavedRequest { pub readonly priority: Priority, age: Age? }
+type SavedAge = (JobId, JobId)
 
-pub SavedRequest is store.Row
+fn Age.saved(self) -> SavedAge { (@since, @made) }
 
-fn SavedRequest.new(request: Request) -> SavedRequest {
-  SavedRequest { priority: request.priority, age: request.age }
-}
-
-fn SavedRequest.read(self, job_id: JobId) -> Request {
-  Request { priority: @priority, age: @age else Age.starting(job_id) }
-}
-
-pub Job is store.Row {
-  version = 2
-  fn upgrade(take old: JobV1) -> Job {
-    var requesters = Map<Member, SavedRequest>()
-    for member, priority in old.requesters {
-      age = old.ages.get(member).map(((since, made)) => Age { since, made })
-      requesters[member] = SavedRequest { priority, age }
-    }
-
-    Job {
-      figure: old.figure,
-      requesters: Frozen.of(requesters),
-      stage: old.stage,
-      attempt: old.attempt,
-    }
+pub fn Job.new(figure: Figure, member: Member, request: Request) -> Job {
+  Job {
+    figure: Frozen.of(figure),
+    requesters: Map.of_pairs([(member, request.priority)]),
+    ages: Frozen.of(Map.of_pairs([(member, request.age.saved())])),
   }
 }
 
-type JobV1 {
-  figure: Frozen<Figure>,
-  requesters: Map<Member, Priority>,
-  stage: Stage = :queued,
-  attempt: Size = 0,
-  ages: Frozen<Map<Member, (JobId, JobId)>> = Frozen.of(Map()),
-} where requesters.size > 0
+// Returns a member's request for this job, whose id is `id`.
+pub fn Job.request_of(self, id: JobId, member: Member) -> Request? {
+  Request { priority: try @priority_of(member), age: @age_of(id, member) }
+}
 
-pub JobV1 is store.Row
+pub fn Job.priority_of(self, member: Member) -> Priority? { @requesters.get(member) }
+
+// Earlier builds saved no age for a request that was as old as its job's id.
+fn Job.age_of(self, id: JobId, member: Member) -> Age {
+  (since, made) = @ages.get(member) else return Age.starting(id)
+  Age { since, made }
+}
+
+// A member has one request for a job, so this takes the place of any that they had.
+pub fn Job.join(edit self, member: Member, request: Request) {
+  @requesters[member] = request.priority
+  @ages.edit_value(it => { it[member] = request.age.saved() })
+}
+
+// Returns the job that the others still share, or none if there are no others.
+pub fn Job.without(self, member: Member) -> Job? {
+  var requesters = @requesters, ages = @ages
+  requesters.swap_remove(member)
+  _ = ages.edit_value(it => it.swap_remove(member))
+  if requesters.is_empty() { none } else { Job { ..self, requesters, ages } }
+}

@@ -147,6 +147,9 @@ pub fn State.resize(
   }
 
   resized_id = @join_or_start(found?.0, figure, member, request, make_id)
+
+  // Leaving the old job can't disturb the new one. The proof is slow without this step.
+  prove resized_id != id and @offers(resized_id, figure)
   @leave(id, current, member)
   resized_id
 }

@@ -5,7 +5,7 @@ part of state
 // The priority that a member has asked for, or none if they aren't among the job's requesters.
 pub spec fn State.request_of(self, member: Member, id: JobId) -> Priority? {
   job = try @jobs.row(id)
-  job.requesters.get(member)?.priority
+  job.requesters.get(member)
 }
 
 // The age of a member's request, or none if they aren't among the job's requesters.
