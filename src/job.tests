@@ -1,12 +1,10 @@
-test "a request that was saved with no age is as old as its job's id, whoever joins or leaves" {
-  var job = Job {
-    figure: Frozen.of(figure.parse(["m", "front", "8x6"])),
-    requesters: Map.of_pairs([("ann", 2)]),
-  }
-
+test "a request reads back as it was given, and its age is only saved if it isn't the job's id" {
   anns = Request { priority: 2, age: Age { since: "b", made: "b" } }
   bobs = Request { priority: 7, age: Age { since: "a", made: "c" } }
-  job.join("bob", bobs)
+  var job = Job("b", figure.parse(["m", "front", "8x6"]), "ann", anns)
+  expect job.ages.is_empty()
+
+  job.join("b", "bob", bobs)
   expect job.request_of("b", "ann") == anns and job.request_of("b", "bob") == bobs
   expect job.age("b") == bobs.age
 

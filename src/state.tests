@@ -213,7 +213,7 @@ test "the rules refuse changes that no command makes" {
   expect broken_by(state => state.pieces.remove(("a", 0)))
     == "a picture is kept until after its job has gone"
 
-  queued = Job(figure_named("a"), "ann", Request { priority: 1, age: Age.starting("a") })
+  queued = Job("a", figure_named("a"), "ann", Request { priority: 1, age: Age.starting("a") })
   expect broken_by(state => state.jobs.put("a", queued)) == "a job's figure and result never change"
 
   // A piece can't be added to a finished picture, or where there's no job.

@@ -1,9 +1,9 @@
 #!/usr/bin/env python3
 """Starts the built server on data that an earlier build saved.
 
-earlier_data.tar.gz was left by the build at 85c91f6, which didn't save every request's age.
-Ann asked for a, b, c and d. Bob joined c, and resized his request. A renderer delivered a and took
-b. Ann confirmed two other pictures, and the server was killed before it had removed them.
+earlier_data.tar.gz was left by the build at 85c91f6. Ann asked for a, b, c and d. Bob joined c, and
+resized his request. A renderer delivered a and took b. Ann confirmed two other pictures, and the
+server was killed before it had removed them.
 """
 import pathlib
 import tarfile

@@ -8,14 +8,11 @@ part of job
 
 type SavedAge = (JobId, JobId)
 
-fn Age.saved(self) -> SavedAge { (@since, @made) }
-
-pub fn Job.new(figure: Figure, member: Member, request: Request) -> Job {
-  Job {
-    figure: Frozen.of(figure),
-    requesters: Map.of_pairs([(member, request.priority)]),
-    ages: Frozen.of(Map.of_pairs([(member, request.age.saved())])),
-  }
+pub fn Job.new(id: JobId, figure: Figure, member: Member, request: Request) -> Job {
+  requesters = Map.of_pairs([(member, request.priority)])
+  var job = Job { figure: Frozen.of(figure), requesters }
+  job.set_age(id, member, request.age)
+  job
 }
 
 // Returns a member's request for this job, whose id is `id`.
@@ -25,16 +22,22 @@ pub fn Job.request_of(self, id: JobId, member: Member) -> Request? {
 
 pub fn Job.priority_of(self, member: Member) -> Priority? { @requesters.get(member) }
 
-// Earlier builds saved no age for a request that was as old as its job's id.
+// A request that has no saved age is as old as its job's id.
 fn Job.age_of(self, id: JobId, member: Member) -> Age {
   (since, made) = @ages.get(member) else return Age.starting(id)
   Age { since, made }
 }
 
+fn Job.set_age(edit self, id: JobId, member: Member, age: Age) {
+  if age != @age_of(id, member) {
+    @ages.edit_value(it => { it[member] = (age.since, age.made) })
+  }
+}
+
 // A member has one request for a job, so this takes the place of any that they had.
-pub fn Job.join(edit self, member: Member, request: Request) {
+pub fn Job.join(edit self, id: JobId, member: Member, request: Request) {
   @requesters[member] = request.priority
-  @ages.edit_value(it => { it[member] = request.age.saved() })
+  @set_age(id, member, request.age)
 }
 
 // Returns the job that the others still share, or none if there are no others.

@@ -215,13 +215,13 @@ fn State.join_or_start(
   make_id: fn() -> JobId,
 ) -> JobId {
   if found_id is some(id) {
-    _ = @jobs.update(id, job => job.join(member, request))
+    _ = @jobs.update(id, job => job.join(id, member, request))
     return id
   }
 
   new_id = make_id()
   if @leftovers.has(new_id) { panic("no id is used twice") }
-  @jobs.insert(new_id, Job(figure, member, request))
+  @jobs.insert(new_id, Job(new_id, figure, member, request))
   new_id
 }
 
