@@ -33,7 +33,7 @@
 - A lease outlasts its connection and a restart, and goes on running while the server is down. It follows the machine's clock, so setting that forward ends it early. If the clock is set back or `--lease` is lowered, it ends at most one lease and 70 seconds later.
 
 ### Pictures
-- A confirmation or cancellation takes effect at once, even during a fetch. The picture leaves the disk after its last requester has left and its last fetch has ended.
+- A confirmation or cancellation takes effect at once, even during a fetch. The picture leaves the disk after its last requester has left and its last fetch has ended, unless a file is damaged.
 - A slow fetch holds nobody up. Its connection is ended if the disk can't be read, if the client reads nothing for a minute, or if the server stops.
 
 ### When room is short
